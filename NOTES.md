@@ -1,0 +1,18 @@
+# Notes
+
+## Open questions
+SPEC.md leaves these open. Each has the answer that the package gives today.
+- **What is "close enough"?** A distance of at most `max_distance`, 0.5 by default (README.md defines distance). Backtests never tune it, since they could tune the refusal away.
+- **Close enough under which settings?** Those that won the backtests. If they find nothing, the package declines, and doesn't look for other settings that would answer.
+- **What mustn't overlap?** Whole episodes, lead-up and continuation together. They also end before the recent lead-up begins, so the present is never its own precedent.
+- **Can readings be missing?** Yes: "fully observed" suggests so. A NaN marks one.
+- **How is level adjusted for?** By adding a constant, never by a ratio. So a series that can't go below zero may get a forecast that does.
+- **Must context count?** No. By default the backtests may give it a weight of 0, if it does harm.
+
+## Rules that must always hold
+1. A backtest never uses a reading from after its forecast point, not even to choose its settings.
+2. The episodes that I'm shown don't overlap each other, or the present.
+3. Every reading in an episode's continuation was really observed.
+4. I never get a forecast from episodes that aren't close enough. If there are none, I'm told so.
+5. A forecast stays within the range of its episodes, and I can rebuild it from what I'm shown.
+6. The record compares the forecast and the repeated last value on the same readings, and hides no refusal.
