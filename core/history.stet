@@ -1,0 +1,57 @@
+// The readings that are known at one moment. A NaN stands for a reading that's missing.
+
+// Beyond this, a sum of differences between readings could overflow.
+const largest_reading = 1e290
+
+pub type Weight = F64 where it.is_finite() and it >= 0.0
+
+// Something that was measured alongside the series, such as the temperature. It has one value for
+// each reading of the series, and `weight` says how much it counts beside the other channels.
+pub data Channel { name: Str, values: [F64], weight: Weight = 1.0 }
+
+// In `out_of_range`, the channel is none if the reading is in the series itself.
+pub type InvalidInput =
+  | wrong_size(channel: Text, size: Int, expected: Int)
+  | out_of_range(channel: Text?, at: Int)
+
+pub InvalidInput is Shown {
+  fn text(self) -> Text {
+    match self {
+      :wrong_size(channel, size, expected) =>
+        "channel {channel} has {size} readings, but the series has {expected}"
+      :out_of_range(channel, at) => {
+        source = if channel is some(name) { "channel {name}" } else { "the series" }
+        "reading {at} of {source} is outside ±{largest_reading}"
+      }
+    }
+  }
+}
+
+pub data History { series: [F64], context: List<Channel> }
+
+pub fn History.checked(series: [F64], context: [Channel]) -> History fails InvalidInput {
+  if series.find_where(is_out_of_range) is some(at) { fail :out_of_range(none, at) }
+  for channel in context {
+    if channel.values.size != series.size {
+      fail :wrong_size(channel.name, channel.values.size, series.size)
+    }
+
+    if channel.values.find_where(is_out_of_range) is some(at) {
+      fail :out_of_range(channel.name, at)
+    }
+  }
+
+  History { series, context }
+}
+
+// Returns what was known just before reading `at` arrived.
+pub fn History.before(self, at: Int) -> History {
+  History {
+    series: @series.first_items(at),
+    context: @context.map(channel => Channel { ..channel, values: channel.values.first_items(at) }),
+  }
+}
+
+pub fn is_observed(reading: F64) -> Bool { not reading.is_nan() }
+
+fn is_out_of_range(reading: F64) -> Bool { reading.abs() > largest_reading }
