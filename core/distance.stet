@@ -1,0 +1,86 @@
+// How far each earlier stretch is from the last `lead_up` readings.
+//
+// Each function returns a squared distance for the stretches that start at `0..count`. Readings
+// that the recent lead-up lacks are skipped. But a stretch that lacks one that the recent lead-up
+// has gets a NaN, since its gap could hide the very thing that makes the present unusual.
+
+import ./history { is_observed }
+import ./scale
+
+// This many stretches are compared at a time, so that their sums stay in the processor's cache.
+const batch_size = 512
+
+// Compares shapes: a constant offset between two stretches counts for nothing.
+pub fn of_shapes(series: [F64], lead_up: Int, count: Int) -> List<F64> {
+  recent = series.last_items(lead_up)
+  per_unit = reciprocal(scale.of_series(series, lead_up))
+  pairs = F64(recent.count(is_observed))
+
+  // Both stretches are measured from one of their own readings. Otherwise a large offset between
+  // them would round their differences away.
+  origin = recent.find_where(is_observed) else panic("the recent lead-up has no readings")
+  offsets = List.filled_by(count, start => series[start + origin] - recent[origin])
+  (sums, squares) = sum_differences(series, recent, offsets, per_unit)
+  List.filled_by(count, start => variance(sums[start] / pairs, squares[start] / pairs))
+}
+
+// Compares values as they are: a hot day isn't like a cold one that has the same shape.
+pub fn of_values(values: [F64], lead_up: Int, count: Int) -> List<F64> {
+  recent = values.last_items(lead_up)
+  per_unit = reciprocal(scale.of_channel(values))
+  pairs = F64(recent.count(is_observed))
+  (_, squares) = sum_differences(values, recent, List.filled(count, 0.0), per_unit)
+  squares.map(square => square / pairs)
+}
+
+// If the scale is 0, equal readings are still at distance 0, and any others are very far apart.
+fn reciprocal(unit: F64) -> F64 { 1.0 / max(unit, F64.smallest_normal()) }
+
+fn variance(mean: F64, mean_square: F64) -> F64 {
+  if not mean_square.is_finite() { return mean_square }
+  max(mean_square - mean * mean, 0.0)  // Rounding could leave it just below zero.
+}
+
+// For each start, adds up its scaled differences from `recent`, less its offset, and their squares.
+fn sum_differences(
+  values: [F64],
+  recent: [F64],
+  offsets: [F64],
+  per_unit: F64,
+) -> (List<F64>, List<F64>) {
+  var sums = List.filled(offsets.size, 0.0), squares = List.filled(offsets.size, 0.0)
+  for from in 0..offsets.size by batch_size {
+    to = min(from + batch_size, offsets.size)
+    for step, reading in recent {
+      if not is_observed(reading) { continue }
+      earlier = values[from + step..to + step]
+      add_step(
+        earlier,
+        reading,
+        offsets[from..to],
+        per_unit,
+        edit sums[from..to],
+        edit squares[from..to],
+      )
+    }
+  }
+
+  (sums, squares)
+}
+
+simd fn add_step(
+  earlier: [F64],
+  reading: F64,
+  offsets: [F64],
+  per_unit: F64,
+  edit sums: [F64],
+  edit squares: [F64],
+) {
+  require offsets.size == earlier.size, sums.size == earlier.size, squares.size == earlier.size
+
+  for i in 0..earlier.size {
+    difference = (earlier[i] - reading - offsets[i]) * per_unit
+    sums[i] += difference
+    squares[i] += difference * difference
+  }
+}

@@ -1,0 +1,25 @@
+test "the same shape at another level is at distance 0" {
+  expect of_shapes([1e15, 1e15 + 2.0, 1e15, 5.0, 7.0], 2, 2) == [0.0, 4.0]
+}
+
+test "context at another level is far away" {
+  distances = of_values([10.0, 11.0, 30.0, 31.0, 30.0, 31.0], 2, 3)
+  expect distances[0].is_near((20.0 / 1.4826).powi(2), 1e-9) and distances[2] == 0.0
+}
+
+test "a gap in the recent lead-up is skipped, and one that faces a reading rules a stretch out" {
+  gap = F64.nan()
+  distances = of_shapes([1.0, gap, 3.0, 4.0, 11.0, gap, 13.0], 3, 2)
+  expect distances[0] == 0.0 and distances[1].is_nan()
+}
+
+test "in a series that's usually flat, only a flat stretch matches a flat lead-up" {
+  distances = of_shapes([9.0, 0.1, 0.1, 0.1, 0.7, 0.7, 0.7], 3, 2)
+  expect distances == [F64.infinity(), 0.0]
+}
+
+test "stretches in later batches are measured like those in the first" {
+  series = List.filled_by(3 * batch_size, at => F64((at * at) % 7))
+  distances = of_shapes(series, 5, series.size - 10)
+  for start in 7..distances.size { expect distances[start] == distances[start - 7] }
+}
