@@ -1,0 +1,127 @@
+// Finds the past episodes whose lead-ups resemble the recent one, or says why there are none.
+
+import ./distance
+import ./history { Channel, History, Weight, is_observed }
+import ./scale { is_mostly_observed }
+import ./selection { Candidate }
+
+pub type Count = Size where it >= 1
+
+// It takes two readings to make a shape.
+pub type LeadUp = Size where it >= 2
+
+// Why there's no forecast. In `recent_gaps`, the channel is none for the series itself.
+pub type Refusal =
+  | too_little_history(needed: Int)
+  | recent_gaps(channel: Text?)
+  | no_complete_episode
+  | nothing_close(nearest: F64)
+
+pub Refusal is Shown {
+  fn text(self) -> Text {
+    match self {
+      :too_little_history(needed) => "at least {needed} readings are needed"
+      :recent_gaps(none) => "too many recent readings are missing"
+      :recent_gaps(some(channel)) => "too many recent readings of {channel} are missing"
+      :no_complete_episode => "every past episode has readings missing"
+      :nothing_close(nearest) =>
+        "nothing in the past is close enough (the nearest is at distance {nearest.round_to(3)})"
+    }
+  }
+}
+
+// An episode with a fully observed continuation, and the two parts of its squared distance.
+data Stretch { start: Size, shape: F64, context: F64 }
+
+// The costly part of a forecast, which all settings with the same lead-up can share.
+pub type Search {
+  episode_length: Int,
+  stretches: List<Stretch>,
+  // A channel whose recent lead-up has too many gaps to be compared.
+  unusable_channel: Text?,
+}
+
+pub fn Search.new(history: History, horizon: Count, lead_up: LeadUp) -> Search fails Refusal {
+  series = history.series
+  needed = lead_up + horizon + lead_up  // One episode, and then the recent lead-up.
+  if series.size < needed { fail :too_little_history(needed) }
+  if not is_mostly_observed(series.last_items(lead_up)) { fail :recent_gaps(none) }
+
+  count = series.size - needed + 1
+  channels = history.context.filter(channel => channel.weight > 0.0)
+  shapes = distance.of_shapes(series, lead_up, count)
+  contexts = context_distances(channels, lead_up, count)
+  stretches = observed_starts(series, lead_up, horizon, count)
+    .map(start => Stretch { start, shape: shapes[start], context: contexts[start] })
+
+  Search {
+    episode_length: lead_up + horizon,
+    stretches,
+    unusable_channel: unusable_channel(channels, lead_up),
+  }
+}
+
+// Returns up to `limit` separate episodes that are close enough, nearest first.
+pub fn Search.nearest(
+  self,
+  context_weight: Weight,
+  limit: Count,
+  max_distance: F64,
+) -> List<Candidate> fails Refusal {
+  if context_weight > 0.0 and @unusable_channel is some(name) { fail :recent_gaps(name) }
+
+  candidates = @candidates(context_weight)
+  chosen = selection.nearest_apart(candidates, @episode_length, limit, max_distance)
+  if chosen.is_empty() { fail why_none_is_close(candidates) }
+  chosen
+}
+
+fn Search.candidates(self, context_weight: Weight) -> List<Candidate> {
+  @stretches.map(stretch => Candidate {
+    start: stretch.start,
+    distance: stretch.distance(context_weight),
+  })
+}
+
+// Context only ever adds to a distance, so ordinary weather can't make a strange shape look close.
+// The result is a NaN if gaps kept the lead-ups from being compared.
+fn Stretch.distance(self, context_weight: Weight) -> F64 {
+  if context_weight == 0.0 { return @shape.sqrt() }  // Gaps in ignored context don't matter.
+  (@shape + context_weight * @context).sqrt()
+}
+
+fn why_none_is_close(candidates: [Candidate]) -> Refusal {
+  match candidates.min_by(candidate => candidate.distance) {
+    some(nearest) if not nearest.distance.is_nan() => :nothing_close(nearest.distance)
+    else => :no_complete_episode
+  }
+}
+
+// Returns the starts in `0..count` of the episodes whose continuations have no gap.
+fn observed_starts(series: [F64], lead_up: LeadUp, horizon: Count, count: Size) -> List<Size> {
+  var starts = List<Size>(), unbroken_from: Int = lead_up
+  for at in lead_up..lead_up + horizon + count - 1 {
+    if not is_observed(series[at]) {
+      unbroken_from = at + 1
+    } else if at + 1 - unbroken_from >= horizon {
+      starts.push(at + 1 - horizon - lead_up)
+    }
+  }
+
+  starts
+}
+
+fn context_distances(channels: [Channel], lead_up: LeadUp, count: Size) -> List<F64> {
+  var totals = List.filled(count, 0.0)
+  for channel in channels {
+    for start, square in distance.of_values(channel.values, lead_up, count) {
+      totals[start] += channel.weight * square
+    }
+  }
+
+  totals
+}
+
+fn unusable_channel(channels: [Channel], lead_up: LeadUp) -> Text? {
+  channels.first_where(channel => not is_mostly_observed(channel.values.last_items(lead_up)))?.name
+}

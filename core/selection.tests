@@ -1,0 +1,19 @@
+fn starts(distances: [F64], length: Int, limit: Int = 9) -> List<Size> {
+  candidates =
+    List.filled_by(distances.size, start => Candidate { start, distance: distances[start] })
+  nearest_apart(candidates, length, limit, 0.5).map(candidate => candidate.start)
+}
+
+test "a near copy of a chosen episode is passed over, and one that only touches it isn't" {
+  expect starts([0.4, 0.1, 0.0, 0.1, 0.3], 2) == [2, 4, 0]
+}
+
+test "ties go to the later episode, up to the limit" {
+  expect starts([0.0, 0.0, 0.0, 0.0], 1, limit: 2) == [3, 2]
+}
+
+test "the largest distance is allowed, and nothing beyond it" {
+  expect starts([0.5, 0.5000001, F64.infinity(), F64.nan()], 1) == [0]
+}
+
+expect starts([], 1) == []
