@@ -1,0 +1,76 @@
+// Moves the chosen episodes to the present level, and blends what followed them.
+
+import ./history { is_observed }
+import ./selection { Candidate }
+
+// Added to each distance before it's inverted, so that an exact match doesn't silence the others.
+const softening = 0.05
+
+// What an episode's lead-up is moved to share with the recent one.
+pub type Level = mean | last_reading
+
+// A stretch of the past that a forecast relies on. Its lead-up is `series[start..continues_at]`,
+// and what followed is `series[continues_at..end]`.
+pub data Episode {
+  start: Int,
+  continues_at: Int,
+  end: Int,
+  distance: F64,
+  // Its share of the forecast. The shares add up to 1.
+  weight: F64,
+  // What's added to its readings to bring them to the present level.
+  shift: F64,
+}
+
+// For each step ahead, `values` has the blend, and `low` and `high` have the range among the
+// shifted episodes, which isn't a confidence interval. The episodes are listed nearest first.
+pub data Forecast { values: List<F64>, low: List<F64>, high: List<F64>, episodes: List<Episode> }
+
+pub fn describe(
+  series: [F64],
+  chosen: [Candidate],
+  lead_up: Size,
+  horizon: Size,
+  level: Level,
+) -> List<Episode> {
+  recent = series.last_items(lead_up)
+  total = chosen.sum(closeness)
+  chosen.map(candidate => Episode {
+    start: candidate.start,
+    continues_at: candidate.start + lead_up,
+    end: candidate.start + lead_up + horizon,
+    distance: candidate.distance,
+    weight: closeness(candidate) / total,
+    shift: shift(series[candidate.start..candidate.start + lead_up], recent, level),
+  })
+}
+
+pub fn combine(series: [F64], take episodes: List<Episode>, horizon: Size) -> Forecast {
+  var values = List<F64>(), low = List<F64>(), high = List<F64>()
+  for step in 0..horizon {
+    var blended = 0.0, lowest = F64.infinity(), highest = -F64.infinity()
+    for episode in episodes {
+      value = series[episode.continues_at + step] + episode.shift
+      blended += episode.weight * value
+      lowest = min(lowest, value)
+      highest = max(highest, value)
+    }
+
+    // Rounding can leave a weighted mean just outside the values that went into it.
+    values.push(min(max(blended, lowest), highest))
+    low.push(lowest)
+    high.push(highest)
+  }
+
+  Forecast { values, low, high, episodes }
+}
+
+fn closeness(candidate: Candidate) -> F64 { 1.0 / (candidate.distance + softening) }
+
+fn shift(earlier: [F64], recent: [F64], level: Level) -> F64 {
+  differences = List.filled_by(recent.size, at => recent[at] - earlier[at]).filter(is_observed)
+  match level {
+    :mean => differences.sum() / F64(differences.size)
+    :last_reading => differences.last() else panic("the lead-ups share no reading")
+  }
+}
