@@ -1,0 +1,38 @@
+// Its two choices have lead-ups of 2 and 4.
+fn two_choices() -> Plan {
+  Plan.new(1, Options { lead_ups: [2, 4], max_episodes: [3], levels: [:mean] }, false)
+}
+
+fn winning_lead_up(gains: [(F64?, F64?)]) -> Int {
+  best(two_choices(), gains.map(((short, long)) => Round { gains: [short, long] })).lead_up
+}
+
+test "the largest total gain wins, and the first choice wins a tie" {
+  expect winning_lead_up([(2.0, 1.0), (2.0, 4.0)]) == 4
+  expect winning_lead_up([(2.0, 1.0), (2.0, 3.0)]) == 2
+  expect winning_lead_up([]) == 2
+}
+
+test "a choice can't win by declining most of the time" {
+  expect winning_lead_up([(none, -1.0)]) == 4
+  expect winning_lead_up([(5.0, -1.0), (none, -1.0), (none, -1.0)]) == 4
+  expect winning_lead_up([(5.0, -1.0), (none, -1.0)]) == 2
+}
+
+test "a longer lead-up wins where a short one is ambiguous" {
+  // A rise may be followed by another or by a fall, depending on how many came before it.
+  series = List.filled_by(200, at => F64(at % 4))
+  plan = two_choices()
+  expect best(plan, rounds(History { series, context: [] }, plan, 30)).lead_up == 4
+}
+
+test "a short history has fewer rounds" {
+  size = each(0..5)
+  series = List.filled(size, 1.0)
+  expect rounds(History { series, context: [] }, two_choices(), 3).size == [0, 0, 1, 2, 3][size]
+}
+
+expect default_lead_ups(1) == [4, 8, 16, 32]
+expect default_lead_ups(24) == [12, 24, 48, 96]
+expect Plan.new(24, Options {}, true).choices.size == 72
+expect Plan.new(24, Options {}, false).choices.size == 24
