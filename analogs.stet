@@ -4,10 +4,14 @@
 
 pub module
 
+import ./core/accuracy
+import ./core/backtest
 import ./core/blend
 import ./core/history { History }
 import ./core/predict
+import ./core/record
 import ./core/search
+import ./core/tuning { Plan }
 
 // What a caller supplies.
 pub type Channel = history.Channel
@@ -15,15 +19,32 @@ pub type Count = search.Count
 pub type Distance = predict.Distance
 pub type LeadUp = search.LeadUp
 pub type Level = blend.Level
+pub type Options = tuning.Options
 pub type Settings = predict.Settings
 pub type Weight = history.Weight
 
 // What comes back.
 pub type Episode = blend.Episode
+pub type Errors = accuracy.Errors
 pub type Forecast = blend.Forecast
 pub type InvalidInput = history.InvalidInput
 pub type Outcome = predict.Outcome
+pub type Record = record.Record
 pub type Refusal = search.Refusal
+pub type Report = backtest.Report
+pub type Trial = record.Trial
+
+// Forecasts the next `horizon` readings, or declines to, with the settings that did best in
+// backtests. The report also has the method's record against repeating the last value.
+pub fn forecast(
+  series: [F64],
+  horizon: Count,
+  context: [Channel] = [],
+  options: Options = Options {},
+) -> Report fails InvalidInput {
+  plan = Plan.new(horizon, options, not context.is_empty())
+  backtest.report(History.checked(series, context), plan)
+}
 
 // Forecasts the next `horizon` readings with the given settings, and runs no backtests.
 pub fn forecast_with(
