@@ -1,0 +1,87 @@
+// The rules in NOTES.md, on generated input.
+
+import analogs { Channel, Forecast, Options, Outcome, Settings }
+import random
+
+type Horizon = Int where 1 <= it <= 3
+type Length = Int where 0 <= it <= 60
+
+const options = Options { lead_ups: [2, 3, 5], max_episodes: [1, 4], backtests: 6 }
+
+// Few distinct values make ties and close matches common. About one reading in twelve is missing.
+fn readings(seed: u64, size: Int) -> List<F64> {
+  var rng = random.new(seed)
+  List.filled_by(size, _ => if rng.chance(0.08) { F64.nan() } else { F64(rng.below(4)) })
+}
+
+fn report_on(series: [F64], wind: [F64], horizon: Horizon) -> analogs.Report {
+  analogs.forecast(series, horizon, [Channel { name: "wind", values: wind }], options)
+}
+
+fn check_outcome(outcome: Outcome, series: [F64], horizon: Int, settings: Settings) {
+  :forecast(forecast) = outcome else return
+  expect 1 <= forecast.episodes.size <= settings.max_episodes
+
+  var is_used = List.filled(series.size - settings.lead_up, false)
+  for episode in forecast.episodes {
+    expect episode.distance <= 0.5 and episode.end - episode.continues_at == horizon
+    expect series[episode.continues_at..episode.end].all(reading => reading.is_finite())
+    for at in episode.start..episode.end {
+      expect not is_used[at]
+      is_used[at] = true
+    }
+  }
+
+  check_blend(forecast, series, horizon)
+}
+
+fn check_blend(forecast: Forecast, series: [F64], horizon: Int) {
+  Forecast { values, low, high, episodes } = forecast
+  expect values.size == horizon and episodes.sum(episode => episode.weight).is_near(1.0, 1e-12)
+  for step, value in values {
+    paths =
+      episodes.map(episode => (episode.weight, series[episode.continues_at + step] + episode.shift))
+    expect paths.map(path => path.1).min() == low[step]
+    expect paths.map(path => path.1).max() == high[step]
+    expect value.is_finite() and low[step] <= value <= high[step]
+
+    rounding = 1e-12 * max(low[step].abs(), high[step].abs()) + F64.smallest_normal()
+    expect (value - paths.sum(path => path.0 * path.1)).abs() <= rounding
+  }
+}
+
+fn check_report(series: [F64], wind: [F64], horizon: Horizon) {
+  report = report_on(series, wind, horizon)
+  check_outcome(report.outcome, series, horizon, report.settings)
+  for trial in report.record.trials {
+    check_outcome(trial.outcome, series[..trial.at], horizon, trial.settings)
+    expect (trial.errors is none) == (trial.outcome is :declined(_))
+  }
+}
+
+test "every forecast and trial rests on sound episodes" (
+  seed: u32,
+  size: Length,
+  horizon: Horizon,
+) {
+  check_report(readings(seed, size), readings(u64(seed) + 1, size), horizon)
+}
+
+test "so do those of huge and tiny readings" (seed: u32, size: Length, horizon: Horizon) {
+  extremes = [0.0, 5e-324, -1e-300, 1.0, 1e290, -1e290, F64.nan()]
+  var rng = random.new(seed)
+  series = List.filled_by(size, _ => extremes[rng.below(extremes.size)])
+  check_report(series, series.reversed(), horizon)
+}
+
+test "rewriting the future changes no earlier trial" (seed: u32, cut: Length, horizon: Horizon) {
+  series = readings(seed, cut + 6)
+  wind = readings(u64(seed) + 1, cut + 6)
+  future = readings(u64(seed) + 2, 6).map(reading => 1000.0 * reading)
+  trials = report_on(series, wind, horizon).record.trials
+  others = report_on(series[..cut] + future, wind[..cut] + future, horizon).record.trials
+  for index, trial in trials {
+    if trial.at > cut { continue }
+    expect trial.settings == others[index].settings and trial.outcome == others[index].outcome
+  }
+}
