@@ -26,7 +26,17 @@ pub data Episode {
 // shifted episodes, which isn't a confidence interval. The episodes are listed nearest first.
 pub data Forecast { values: List<F64>, low: List<F64>, high: List<F64>, episodes: List<Episode> }
 
-pub fn describe(
+pub fn of(
+  series: [F64],
+  chosen: [Candidate],
+  lead_up: Size,
+  horizon: Size,
+  level: Level,
+) -> Forecast {
+  combine(series, describe(series, chosen, lead_up, horizon, level), horizon)
+}
+
+fn describe(
   series: [F64],
   chosen: [Candidate],
   lead_up: Size,
@@ -45,7 +55,7 @@ pub fn describe(
   })
 }
 
-pub fn combine(series: [F64], take episodes: List<Episode>, horizon: Size) -> Forecast {
+fn combine(series: [F64], take episodes: List<Episode>, horizon: Size) -> Forecast {
   var values = List<F64>(), low = List<F64>(), high = List<F64>()
   for step in 0..horizon {
     var blended = 0.0, lowest = F64.infinity(), highest = -F64.infinity()

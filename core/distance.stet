@@ -7,8 +7,8 @@
 import ./history { is_observed }
 import ./scale
 
-// This many stretches are compared at a time, so that their sums stay in the processor's cache.
-const batch_size = 512
+// This many stretches are compared side by side, with their sums in vector registers.
+const batch_size = 16
 
 // Compares shapes: a constant offset between two stretches counts for nothing.
 pub fn of_shapes(series: [F64], lead_up: Int, count: Int) -> List<F64> {
@@ -42,45 +42,33 @@ fn variance(mean: F64, mean_square: F64) -> F64 {
 }
 
 // For each start, adds up its scaled differences from `recent`, less its offset, and their squares.
-fn sum_differences(
+simd fn sum_differences(
   values: [F64],
   recent: [F64],
   offsets: [F64],
   per_unit: F64,
 ) -> (List<F64>, List<F64>) {
-  var sums = List.filled(offsets.size, 0.0), squares = List.filled(offsets.size, 0.0)
+  // The last batch runs on into padding, whose results are dropped.
+  padded = values + [0.0; batch_size]
+  var sums = List<F64>(), squares = List<F64>()
   for from in 0..offsets.size by batch_size {
-    to = min(from + batch_size, offsets.size)
+    used = min(batch_size, offsets.size - from)
+    var offset = [0.0; batch_size], sum = [0.0; batch_size], square = [0.0; batch_size]
+    offset[..used].copy_from(offsets[from..from + used])
+
     for step, reading in recent {
       if not is_observed(reading) { continue }
-      earlier = values[from + step..to + step]
-      add_step(
-        earlier,
-        reading,
-        offsets[from..to],
-        per_unit,
-        edit sums[from..to],
-        edit squares[from..to],
-      )
+      earlier = padded[from + step..from + step + batch_size]
+      for lane in 0..batch_size {
+        difference = (earlier[lane] - reading - offset[lane]) * per_unit
+        sum[lane] += difference
+        square[lane] += difference * difference
+      }
     }
+
+    sums.extend(sum[..used])
+    squares.extend(square[..used])
   }
 
   (sums, squares)
-}
-
-simd fn add_step(
-  earlier: [F64],
-  reading: F64,
-  offsets: [F64],
-  per_unit: F64,
-  edit sums: [F64],
-  edit squares: [F64],
-) {
-  require offsets.size == earlier.size, sums.size == earlier.size, squares.size == earlier.size
-
-  for i in 0..earlier.size {
-    difference = (earlier[i] - reading - offsets[i]) * per_unit
-    sums[i] += difference
-    squares[i] += difference * difference
-  }
 }

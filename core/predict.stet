@@ -21,19 +21,12 @@ pub data Settings {
 pub type Outcome = forecast(Forecast) | declined(Refusal)
 
 pub fn outcome(history: History, horizon: Count, settings: Settings) -> Outcome {
-  search = Search.new(history, horizon, settings.lead_up) catch refusal {
-    return :declined(refusal)
-  }
-
-  outcome_of(search, history.series, horizon, settings)
-}
-
-// The search has to be one of this series and horizon, with the settings' lead-up.
-pub fn outcome_of(search: Search, series: [F64], horizon: Count, settings: Settings) -> Outcome {
   Settings { lead_up, max_episodes, level, context_weight, max_distance } = settings
-  chosen = search.nearest(context_weight, max_episodes, max_distance) catch refusal {
+  chosen = {
+    Search.new(history, horizon, lead_up).nearest(context_weight, max_episodes, max_distance)
+  } catch refusal {
     return :declined(refusal)
   }
 
-  :forecast(blend.combine(series, blend.describe(series, chosen, lead_up, horizon, level), horizon))
+  :forecast(blend.of(history.series, chosen, lead_up, horizon, level))
 }

@@ -71,15 +71,30 @@ pub fn last_round(history: History, plan: Plan) -> Round {
       continue
     }
 
-    for settings in group {
-      outcome = predict.outcome_of(search, past.series, plan.horizon, settings)
-      gains.push(
-        accuracy.of(outcome, history.series, at).map(errors => errors.last_value - errors.forecast)
-      )
+    for alike in group.chunks_by(settings => settings.context_weight) {
+      gains.append(gains_of(alike, search, history.series, plan.horizon))
     }
   }
 
   Round { gains }
+}
+
+// These choices differ only in `max_episodes` and `level`. Episodes are picked nearest first, so
+// one list serves them all, and each takes as many from its front as it allows.
+fn gains_of(alike: [Settings], search: Search, series: [F64], horizon: Count) -> List<F64?> {
+  at = series.size - horizon
+  widest = alike.max_by(settings => settings.max_episodes) else panic("a group has no choices")
+  nearest = search.nearest(
+    widest.context_weight, widest.max_episodes, widest.max_distance,
+  ) catch _ {
+    return List.filled(alike.size, none)
+  }
+
+  alike.map(settings => {
+    chosen = nearest.first_items(settings.max_episodes)
+    forecast = blend.of(series[..at], chosen, settings.lead_up, horizon, settings.level)
+    accuracy.of(:forecast(forecast), series, at).map(errors => errors.last_value - errors.forecast)
+  })
 }
 
 // Returns up to `limit` rounds, latest first.

@@ -1,3 +1,6 @@
+import random
+import ./history { Channel }
+
 // Its two choices have lead-ups of 2 and 4.
 fn two_choices() -> Plan {
   Plan.new(1, Options { lead_ups: [2, 4], max_episodes: [3], levels: [:mean] }, false)
@@ -24,6 +27,20 @@ test "a longer lead-up wins where a short one is ambiguous" {
   series = List.filled_by(200, at => F64(at % 4))
   plan = two_choices()
   expect best(plan, rounds(History { series, context: [] }, plan, 30)).lead_up == 4
+}
+
+test "a round's shared work gives each choice the gain that it would get alone" (seed: u64) {
+  var rng = random.new(seed)
+  series = List.filled_by(60, _ => F64(rng.below(4)))
+  wind = List.filled_by(60, _ => F64(rng.below(2)))
+  history = History { series, context: [Channel { name: "wind", values: wind }] }
+  plan = Plan.new(2, Options { lead_ups: [2, 3, 40], max_episodes: [2, 4, 1] }, true)
+
+  gains = last_round(history, plan).gains
+  for choice, settings in plan.choices {
+    errors = accuracy.of(predict.outcome(history.before(58), 2, settings), series, 58)
+    expect gains[choice] == errors.map(both => both.last_value - both.forecast)
+  }
 }
 
 test "a short history has fewer rounds" {
