@@ -9,6 +9,7 @@ import ./core/backtest
 import ./core/blend
 import ./core/history { History }
 import ./core/predict
+import ./core/promises
 import ./core/record
 import ./core/search
 import ./core/tuning { Plan }
@@ -42,6 +43,12 @@ pub fn forecast(
   context: [Channel] = [],
   options: Options = Options {},
 ) -> Report fails InvalidInput {
+  claim if succeeds {
+    promises.are_kept(result.outcome, series, horizon, result.settings)
+  }
+
+  claim if succeeds { result.settings.max_distance == options.max_distance }
+
   plan = Plan.new(horizon, options, not context.is_empty())
   backtest.report(History.checked(series, context), plan)
 }
@@ -53,5 +60,7 @@ pub fn forecast_with(
   settings: Settings,
   context: [Channel] = [],
 ) -> Outcome fails InvalidInput {
+  claim if succeeds { promises.are_kept(result, series, horizon, settings) }
+
   predict.outcome(History.checked(series, context), horizon, settings)
 }

@@ -33,6 +33,15 @@ pub fn of(
   horizon: Size,
   level: Level,
 ) -> Forecast {
+  claim result.values.size == horizon and result.low.size == horizon and result.high.size == horizon
+  claim result.episodes.size == chosen.size
+  claim every rank, episode in result.episodes {
+    episode.start == chosen[rank].start
+      and identical(episode.distance, chosen[rank].distance)
+      and episode.continues_at == episode.start + lead_up
+      and episode.end == episode.continues_at + horizon
+  }
+
   combine(series, describe(series, chosen, lead_up, horizon, level), horizon)
 }
 

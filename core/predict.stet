@@ -2,6 +2,7 @@
 
 import ./blend { Forecast, Level }
 import ./history { History, Weight }
+import ./promises
 import ./search { Count, LeadUp, Refusal, Search }
 
 pub type Distance = F64 where it.is_finite() and it >= 0.0
@@ -21,6 +22,8 @@ pub data Settings {
 pub type Outcome = forecast(Forecast) | declined(Refusal)
 
 pub fn outcome(history: History, horizon: Count, settings: Settings) -> Outcome {
+  claim promises.are_kept(result, history.series, horizon, settings)
+
   Settings { lead_up, max_episodes, level, context_weight, max_distance } = settings
   chosen = {
     Search.new(history, horizon, lead_up).nearest(context_weight, max_episodes, max_distance)

@@ -42,6 +42,8 @@ pub type Search {
 }
 
 pub fn Search.new(history: History, horizon: Count, lead_up: LeadUp) -> Search fails Refusal {
+  claim if succeeds { result.is_of(history.series, lead_up, horizon) }
+
   series = history.series
   needed = lead_up + horizon + lead_up  // One episode, and then the recent lead-up.
   if series.size < needed { fail :too_little_history(needed) }
@@ -68,6 +70,16 @@ pub fn Search.nearest(
   limit: Count,
   max_distance: F64,
 ) -> List<Candidate> fails Refusal {
+  claim if succeeds {
+    1 <= result.size <= limit and selection.are_separate(result, @episode_length)
+  }
+
+  claim if succeeds {
+    every pick in result {
+      pick.distance <= max_distance and any stretch in @stretches { stretch.start == pick.start }
+    }
+  }
+
   if context_weight > 0.0 and @unusable_channel is some(name) { fail :recent_gaps(name) }
 
   candidates = @candidates(context_weight)
@@ -99,8 +111,17 @@ fn why_none_is_close(candidates: [Candidate]) -> Refusal {
 
 // Returns the starts in `0..count` of the episodes whose continuations have no gap.
 fn observed_starts(series: [F64], lead_up: LeadUp, horizon: Count, count: Size) -> List<Size> {
+  claim every start in result {
+    start < count and has_no_gap(series, start + lead_up, start + lead_up + horizon)
+  }
+
   var starts = List<Size>(), unbroken_from: Int = lead_up
   for at in lead_up..lead_up + horizon + count - 1 {
+    invariant has_no_gap(series, unbroken_from, at)
+    invariant every start in starts {
+      start < count and has_no_gap(series, start + lead_up, start + lead_up + horizon)
+    }
+
     if not is_observed(series[at]) {
       unbroken_from = at + 1
     } else if at + 1 - unbroken_from >= horizon {
@@ -124,4 +145,15 @@ fn context_distances(channels: [Channel], lead_up: LeadUp, count: Size) -> List<
 
 fn unusable_channel(channels: [Channel], lead_up: LeadUp) -> Text? {
   channels.first_where(channel => not is_mostly_observed(channel.values.last_items(lead_up)))?.name
+}
+
+pub spec fn has_no_gap(series: [F64], from: Int, to: Int) -> Bool {
+  every at in from..to { 0 <= at < series.size and not series[at].is_nan() }
+}
+
+pub spec fn Search.is_of(self, series: [F64], lead_up: Int, horizon: Int) -> Bool {
+  @episode_length == lead_up + horizon and every stretch in @stretches {
+    stretch.start + lead_up + horizon <= series.size - lead_up
+      and has_no_gap(series, stretch.start + lead_up, stretch.start + lead_up + horizon)
+  }
 }

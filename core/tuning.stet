@@ -26,6 +26,9 @@ pub data Options {
 pub data Plan { horizon: Count, backtests: Count, choices: List<Settings> }
 
 pub fn Plan.new(horizon: Count, options: Options, has_context: Bool) -> Plan {
+  claim result.horizon == horizon and result.backtests == options.backtests
+  claim every settings in result.choices { settings.max_distance == options.max_distance }
+
   lead_ups = if options.lead_ups.is_empty() { default_lead_ups(horizon) } else { options.lead_ups }
   context_weights: List<Weight> = if has_context { options.context_weights } else { [0.0] }
   max_distance = options.max_distance
@@ -109,6 +112,8 @@ pub fn rounds(history: History, plan: Plan, limit: Int) -> List<Round> {
 // Returns the choice that gained most, or the first of those that tie. It has to have answered at
 // least half as often as any other, or on a hard series one could win just by declining.
 pub fn best(plan: Plan, results: [Round]) -> Settings {
+  claim any settings in plan.choices { identical(settings, result) }
+
   totals = List.filled_by(plan.choices.size, choice => total_of(choice, results))
   most_answers = totals.map(total => total.answers).max() else panic("a plan has no choices")
   winner = totals.find_min_by(total => (2 * total.answers < most_answers, -total.gain))
