@@ -43,11 +43,19 @@ pub fn forecast(
   context: [Channel] = [],
   options: Options = Options {},
 ) -> Report fails InvalidInput {
+  claim succeeds == history.is_valid(series, context)
   claim if succeeds {
     promises.are_kept(result.outcome, series, horizon, result.settings)
   }
 
   claim if succeeds { result.settings.max_distance == options.max_distance }
+  claim if succeeds {
+    every trial in result.record.trials {
+      0 <= trial.at <= series.size - horizon
+        and trial.settings.max_distance == options.max_distance
+        and promises.are_kept(trial.outcome, series[..trial.at], horizon, trial.settings)
+    }
+  }
 
   plan = Plan.new(horizon, options, not context.is_empty())
   backtest.report(History.checked(series, context), plan)
@@ -60,6 +68,7 @@ pub fn forecast_with(
   settings: Settings,
   context: [Channel] = [],
 ) -> Outcome fails InvalidInput {
+  claim succeeds == history.is_valid(series, context)
   claim if succeeds { promises.are_kept(result, series, horizon, settings) }
 
   predict.outcome(History.checked(series, context), horizon, settings)

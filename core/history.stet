@@ -30,6 +30,9 @@ pub InvalidInput is Shown {
 pub data History { series: [F64], context: List<Channel> }
 
 pub fn History.checked(series: [F64], context: [Channel]) -> History fails InvalidInput {
+  claim if succeeds { identical(result, History { series, context }) }
+  claim succeeds == is_valid(series, context)
+
   if series.find_where(is_out_of_range) is some(at) { fail :out_of_range(none, at) }
   for channel in context {
     if channel.values.size != series.size {
@@ -44,8 +47,21 @@ pub fn History.checked(series: [F64], context: [Channel]) -> History fails Inval
   History { series, context }
 }
 
+pub spec fn is_valid(series: [F64], context: [Channel]) -> Bool {
+  are_in_range(series) and every channel in context {
+    channel.values.size == series.size and are_in_range(channel.values)
+  }
+}
+
+spec fn are_in_range(values: [F64]) -> Bool {
+  every value in values { value.is_nan() or -1e290 <= value <= 1e290 }
+}
+
 // Returns what was known just before reading `at` arrived.
-pub fn History.before(self, at: Int) -> History {
+pub fn History.before(self, at: Size) -> History {
+  claim never panics
+  claim identical(result.series, @series.first_items(at))
+
   History {
     series: @series.first_items(at),
     context: @context.map(channel => Channel { ..channel, values: channel.values.first_items(at) }),
@@ -55,3 +71,9 @@ pub fn History.before(self, at: Int) -> History {
 pub fn is_observed(reading: F64) -> Bool { not reading.is_nan() }
 
 fn is_out_of_range(reading: F64) -> Bool { reading.abs() > largest_reading }
+
+pub proof fn cutting_twice(history: History, first: Size, second: Size) {
+  require second <= first
+
+  claim identical(history.before(first).before(second), history.before(second))
+}

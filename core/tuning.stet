@@ -102,11 +102,21 @@ fn gains_of(alike: [Settings], search: Search, series: [F64], horizon: Count) ->
 
 // Returns up to `limit` rounds, latest first.
 pub fn rounds(history: History, plan: Plan, limit: Int) -> List<Round> {
+  claim are_rounds(result, history, plan, limit)
+
   size = history.series.size
   List.filled_by(
     plan.points_in(size, limit),
     back => last_round(history.before(size - back * plan.horizon), plan),
   )
+}
+
+pub spec fn are_rounds(results: [Round], history: History, plan: Plan, limit: Int) -> Bool {
+  size = history.series.size
+  results.size == min(limit, max(size - 1, 0) / plan.horizon) and every back, round in results {
+    end = size - back * plan.horizon
+    0 <= end <= size and identical(round, last_round(history.before(end), plan))
+  }
 }
 
 // Returns the choice that gained most, or the first of those that tie. It has to have answered at
