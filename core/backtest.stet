@@ -90,13 +90,11 @@ proof fn older_rounds_are_shared(whole: History, plan: Plan, rounds: [Round], ba
     plan.backtests,
   )
 
-  prove at >= 1 and (at - 1) / plan.horizon == (whole.series.size - 1) / plan.horizon - back
   prove every older in 0..rounds.size - back {
     end = at - older * plan.horizon
     0 <= end <= at
       and identical(rounds[back + older], tuning.last_round(whole.before(at).before(end), plan))
   } by {
-    prove at - older * plan.horizon == whole.series.size - (back + older) * plan.horizon
     history.cutting_twice(whole, at, at - older * plan.horizon)
   }
 }

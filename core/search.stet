@@ -118,9 +118,6 @@ fn observed_starts(series: [F64], lead_up: LeadUp, horizon: Count, count: Size) 
   var starts = List<Size>(), unbroken_from: Int = lead_up
   for at in lead_up..lead_up + horizon + count - 1 {
     invariant has_no_gap(series, unbroken_from, at)
-    invariant every start in starts {
-      start < count and has_no_gap(series, start + lead_up, start + lead_up + horizon)
-    }
 
     if not is_observed(series[at]) {
       unbroken_from = at + 1

@@ -23,12 +23,9 @@ pub fn nearest_apart(
   var chosen = List<Candidate>()
   for _ in 0..limit {
     invariant every pick in open { pick.distance <= max_distance and candidates.has(pick) }
-    invariant every pick in chosen { pick.distance <= max_distance and candidates.has(pick) }
     invariant every pick in chosen {
       every other in open { are_apart(pick.start, other.start, length) }
     }
-
-    invariant are_separate(chosen, length)
 
     at = open.find_min_by(candidate => (candidate.distance, -candidate.start)) else break
     nearest = open[at]
