@@ -2,7 +2,7 @@
 
 ## Open questions
 SPEC.md leaves these open. Each has the answer that the package gives today.
-- **What is "close enough"?** A distance of at most `max_distance`, 0.5 by default (README.md defines distance). Backtests never tune it, since they could tune the refusal away.
+- **What is "close enough"?** A distance of at most `max_distance`, 0.5 by default (README.md defines distance). Backtests never tune it, since they could tune the refusal away. One fixed default is lenient on clean data: in the demo, a sudden drop of 300 MW still passes for a Saturday, and one of 400 MW doesn't.
 - **Close enough under which settings?** Those that won the backtests. If they find nothing, the package declines, and doesn't look for other settings that would answer.
 - **What mustn't overlap?** Whole episodes, lead-up and continuation together. They also end before the recent lead-up begins, so the present is never its own precedent.
 - **Can readings be missing?** Yes: "fully observed" suggests so. A NaN marks one.
@@ -16,3 +16,14 @@ SPEC.md leaves these open. Each has the answer that the package gives today.
 4. I never get a forecast from episodes that aren't close enough. If there are none, I'm told so.
 5. A forecast stays within the range of its episodes, and I can rebuild it from what I'm shown.
 6. The record compares the forecast and the repeated last value on the same readings, and hides no refusal.
+
+## Other rules
+- More than half of the recent lead-up has to be observed, in the series and in each channel that has any weight. An episode's lead-up needs a reading wherever the recent one has one.
+- Episodes are picked nearest first, and the later wins a tie. One is enough, and then the range has no width.
+- An episode's weight is in proportion to 1 / (distance + 0.05).
+- The settings that saved the most absolute error against the last value win, and a refusal saves none. They must have answered at least half as many backtests as any others. A tie goes to those listed first.
+- Without channels, the reported context weight is 0.
+- "The last value" is the last one observed. Missing readings count in neither side's error.
+- A trial that had too little history counts as declined.
+- A poor record doesn't cause a refusal.
+- If a series is usually flat and is flat now, only a flat stretch is close.

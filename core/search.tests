@@ -50,3 +50,9 @@ test "matching context doesn't make a strange shape look close" {
   context = List.filled(50, Channel { name: "calm", values: calm })
   expect starts([0.0, 1.0, 2.0, 3.0, 5.0, 4.0], context) fails :nothing_close(_)
 }
+
+test "a refusal reads as a sentence, even at an infinite distance" {
+  expect "{Refusal.recent_gaps("wind")}" == "too many recent readings of wind are missing"
+  expect "{Refusal.nothing_close(0.56789)}".ends_with("at distance 0.568)")
+  expect "{Refusal.nothing_close(F64.infinity())}".ends_with("at distance {F64.infinity()})")
+}
