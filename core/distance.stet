@@ -19,8 +19,8 @@ pub fn of_shapes(series: [F64], lead_up: Int, count: Int) -> List<F64> {
   // Both stretches are measured from one of their own readings. Otherwise a large offset between
   // them would round their differences away.
   origin = recent.find_where(is_observed) else panic("the recent lead-up has no readings")
-  offsets = List.filled_by(count, start => series[start + origin] - recent[origin])
-  (sums, squares) = sum_differences(series, recent, offsets, per_unit)
+  shape = recent.map(reading => reading - recent[origin])
+  (sums, squares) = sum_differences(series, shape, series[origin..origin + count], per_unit)
   List.filled_by(count, start => variance(sums[start] / pairs, squares[start] / pairs))
 }
 
@@ -41,7 +41,8 @@ fn variance(mean: F64, mean_square: F64) -> F64 {
   max(mean_square - mean * mean, 0.0)  // Rounding could leave it just below zero.
 }
 
-// For each start, adds up its scaled differences from `recent`, less its offset, and their squares.
+// For each start, takes its offset from its readings, and adds up their scaled differences from
+// `recent`, and the squares of those.
 simd fn sum_differences(
   values: [F64],
   recent: [F64],
@@ -60,7 +61,7 @@ simd fn sum_differences(
       if not is_observed(reading) { continue }
       earlier = padded[from + step..from + step + batch_size]
       for lane in 0..batch_size {
-        difference = (earlier[lane] - reading - offset[lane]) * per_unit
+        difference = (earlier[lane] - offset[lane] - reading) * per_unit
         sum[lane] += difference
         square[lane] += difference * difference
       }

@@ -2,6 +2,12 @@ test "the same shape at another level is at distance 0" {
   expect of_shapes([1e15, 1e15 + 2.0, 1e15, 5.0, 7.0], 2, 2) == [0.0, 4.0]
 }
 
+test "a flat stretch isn't taken for a rise, however far apart their levels are" {
+  level = each(0.0, 1e20, -1e290)
+  expect of_shapes([level, level, 5.0, 7.0], 2, 1) == [1.0]
+  expect of_shapes([5.0, 7.0, 1.0, 3.0, level, level], 2, 1) == [1.0]
+}
+
 test "context at another level is far away" {
   distances = of_values([10.0, 11.0, 30.0, 31.0, 30.0, 31.0], 2, 3)
   expect distances[0].is_near((20.0 / 1.4826).powi(2), 1e-9) and distances[2] == 0.0

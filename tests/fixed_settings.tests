@@ -43,6 +43,13 @@ test "a spike that was never seen before is declined, in any units" {
   expect analogs.forecast_with(series, 5, Settings { lead_up: 10 }) is :declined(:nothing_close(_))
 }
 
+test "a meter that was once stuck at a huge value is no precedent for a spike" {
+  var series = List.filled_by(200, at => 500.0 + F64(at % 10))
+  for edit reading in series[50..70] { reading = 1e20 }
+  series[198] = 900.0
+  expect analogs.forecast_with(series, 5, Settings { lead_up: 10 }) is :declined(:nothing_close(_))
+}
+
 expect analogs.forecast_with([F64.infinity()], 1, Settings { lead_up: 2 }) fails :out_of_range(
   none,
   0,
