@@ -13,28 +13,38 @@ const batch_size = 16
 // Compares shapes: a constant offset between two stretches counts for nothing.
 pub fn of_shapes(series: [F64], lead_up: Int, count: Int) -> List<F64> {
   recent = series.last_items(lead_up)
-  per_unit = reciprocal(scale.of_series(series, lead_up))
+  unit = scale.of_series(series, lead_up)
   pairs = F64(recent.count(is_observed))
 
   // Both stretches are measured from one of their own readings. Otherwise a large offset between
   // them would round their differences away.
   origin = recent.find_where(is_observed) else panic("the recent lead-up has no readings")
   shape = recent.map(reading => reading - recent[origin])
-  (sums, squares) = sum_differences(series, shape, series[origin..origin + count], per_unit)
-  List.filled_by(count, start => variance(sums[start] / pairs, squares[start] / pairs))
+  (sums, squares) = sum_differences(series, shape, series[origin..origin + count], reciprocal(unit))
+  List.filled_by(count, start => {
+    rescaled(variance(sums[start] / pairs, squares[start] / pairs), unit)
+  })
 }
 
 // Compares values as they are: a hot day isn't like a cold one that has the same shape.
 pub fn of_values(values: [F64], lead_up: Int, count: Int) -> List<F64> {
   recent = values.last_items(lead_up)
-  per_unit = reciprocal(scale.of_channel(values))
+  unit = scale.of_channel(values)
   pairs = F64(recent.count(is_observed))
-  (_, squares) = sum_differences(values, recent, List.filled(count, 0.0), per_unit)
-  squares.map(square => square / pairs)
+  (_, squares) = sum_differences(values, recent, List.filled(count, 0.0), reciprocal(unit))
+  squares.map(square => rescaled(square / pairs, unit))
 }
 
-// If the scale is 0, equal readings are still at distance 0, and any others are very far apart.
+// The reciprocal of a smaller unit could overflow, so `rescaled` makes up the rest afterward.
 fn reciprocal(unit: F64) -> F64 { 1.0 / max(unit, F64.smallest_normal()) }
+
+// If the unit is 0, equal readings are still at distance 0, and any others are infinitely far
+// apart.
+fn rescaled(square: F64, unit: F64) -> F64 {
+  if unit >= F64.smallest_normal() or square == 0.0 { return square }
+  shortfall = F64.smallest_normal() / unit
+  square * shortfall * shortfall
+}
 
 fn variance(mean: F64, mean_square: F64) -> F64 {
   if not mean_square.is_finite() { return mean_square }

@@ -22,6 +22,16 @@ test "a gap in the recent lead-up is skipped, and one that faces a reading rules
 test "in a series that's usually flat, only a flat stretch matches a flat lead-up" {
   distances = of_shapes([9.0, 0.1, 0.1, 0.1, 0.7, 0.7, 0.7], 3, 2)
   expect distances == [F64.infinity(), 0.0]
+  expect of_shapes([5e-324, 0.0, 0.0, 0.0, 0.0, 0.0, 0.0], 3, 2) == [F64.infinity(), 0.0]
+}
+
+test "distances don't shrink when the readings are too small for a normal float" {
+  readings = [0.0, 4.0, 9.0, 1.0, 2.0, 8.0]
+  tiny = readings.map(reading => reading * 1e-312)
+  for start in 0..3 {
+    expect of_shapes(tiny, 2, 3)[start].is_near(of_shapes(readings, 2, 3)[start], 1e-9)
+    expect of_values(tiny, 2, 3)[start].is_near(of_values(readings, 2, 3)[start], 1e-9)
+  }
 }
 
 test "stretches in later batches are measured like those in the first" {

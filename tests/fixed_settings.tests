@@ -36,7 +36,7 @@ test "a constant series stays exactly constant" {
 }
 
 test "a spike that was never seen before is declined, in any units" {
-  unit = each(1.0, 1e-250, 1e250)
+  unit = each(1.0, 1e-250, 1e-312, 1e250)
   var series = List.filled_by(200, at => F64(at % 10) * unit)
   expect analogs.forecast_with(series, 5, Settings { lead_up: 10 }) is :forecast(_)
   series[198] = 90.0 * unit
