@@ -1,81 +1,59 @@
-// Compares the search with a slow, plain statement of what it should find.
+// Compares the package with the slow, plain statement of it in plain.stet.
 
-import analogs { Channel, Settings }
+import analogs { Channel, Level, Outcome, Settings }
 import random
+import ./plain
 
 type Small = Int where 2 <= it <= 6
 
-fn present(values: [F64]) -> List<F64> { values.filter(value => not value.is_nan()) }
-
-fn mean(values: [F64]) -> F64 { values.sum() / F64(values.size) }
-
-fn root_mean_square(values: [F64]) -> F64 { mean(values.map(value => value * value)).sqrt() }
-
-fn deviation(values: [F64]) -> F64 { root_mean_square(values.map(value => value - mean(values))) }
-
-fn median(values: [F64]) -> F64 { values.sorted()[(values.size - 1) / 2] }
-
-fn series_scale(series: [F64], lead_up: Int) -> F64 {
-  var spreads = List<F64>(), end = series.size
-  while end >= lead_up {
-    stretch = present(series[end - lead_up..end])
-    if 2 * stretch.size > lead_up { spreads.push(deviation(stretch)) }
-    end -= lead_up
-  }
-
-  max(spreads[0], median(spreads))
-}
-
-fn channel_scale(values: [F64]) -> F64 {
-  center = median(present(values))
-  1.4826 * median(present(values).map(value => (value - center).abs()).filter(gap => gap > 0.0))
-}
-
-fn differences(values: [F64], start: Int, lead_up: Int) -> List<F64> {
-  var result = List<F64>()
-  for step, reading in values.last_items(lead_up) {
-    if not reading.is_nan() { result.push(reading - values[start + step]) }
-  }
-
-  result
-}
-
-// The wind has a weight of 0.5, and the context as a whole has 0.2.
-fn distance(series: [F64], wind: [F64], start: Int, lead_up: Int) -> F64 {
-  shape = deviation(differences(series, start, lead_up)) / series_scale(series, lead_up)
-  weather = root_mean_square(differences(wind, start, lead_up)) / channel_scale(wind)
-  (shape * shape + 0.2 * 0.5 * weather * weather).sqrt()
-}
-
-// Returns the distance and start of up to three episodes.
-fn expected(series: [F64], wind: [F64], horizon: Int, lead_up: Int) -> List<(F64, Int)> {
-  if 2 * present(series.last_items(lead_up)).size <= lead_up { return [] }
-  if 2 * present(wind.last_items(lead_up)).size <= lead_up { return [] }
-
-  length = lead_up + horizon
-  count = series.size - lead_up - length + 1
-  ranked = List
-    .filled_by(count, start => (distance(series, wind, start, lead_up), start))
-    .sorted_by(pair => pair.0)
-
-  var chosen = List<(F64, Int)>()
-  for (how_far, start) in ranked {
-    is_complete = present(series[start + lead_up..start + length]).size == horizon
-    is_free = chosen.all(other => start + length <= other.1 or other.1 + length <= start)
-    if how_far <= 0.5 and is_complete and is_free and chosen.size < 3 {
-      chosen.push((how_far, start))
-    }
-  }
-
-  chosen
-}
-
-fn wave(edit rng: random.Rng) -> List<F64> {
-  List.filled_by(70, at => if rng.chance(0.05) {
+fn wave(edit rng: random.Rng, size: Int, missing: F64) -> List<F64> {
+  List.filled_by(size, at => if rng.chance(missing) {
     F64.nan()
   } else {
     3.0 * F64(at).sin() + rng.normal()
   })
+}
+
+fn one_of<T: Copy>(edit rng: random.Rng, items: [T]) -> T { items[rng.below(items.size)] }
+
+// A wave, a flag that's seldom set, or a constant, with no gaps, a few or a lot.
+fn channel_values(edit rng: random.Rng, size: Int) -> List<F64> {
+  values = wave(edit rng, size, one_of(edit rng, [0.0, 0.05, 0.05, 0.4]))
+  match rng.below(4) {
+    0 => values.map(value => if value.is_nan() { value } else { F64(Int(value > 3.0)) })
+    1 => values.map(value => if value.is_nan() { value } else { 7.0 })
+    else => values.map(value => 20.0 * value)
+  }
+}
+
+fn checked_outcome(series: [F64], horizon: Int, settings: Settings, context: [Channel]) -> Outcome {
+  outcome = analogs.forecast_with(series, horizon, settings, context)
+  expect plain.agree(outcome, plain.outcome(series, horizon, settings, context))
+  outcome
+}
+
+// Checks a call with up to three channels, in which every size, weight and setting is drawn.
+fn check_drawn_call(seed: u64) -> Outcome {
+  var rng = random.new(seed)
+  size = rng.below(90)
+  series = wave(edit rng, size, one_of(edit rng, [0.0, 0.05, 0.3]))
+  readings = List.filled_by(rng.below(4), _ => channel_values(edit rng, size))
+  names = ["wind", "sun", "rain"]
+  context = List.filled_by(readings.size, index => Channel {
+    name: names[index],
+    values: readings[index],
+    weight: one_of(edit rng, [0.0, 0.1, 0.5, 1.0, 3.0]),
+  })
+
+  settings = Settings {
+    lead_up: rng.between(2, 9),
+    max_episodes: rng.between(1, 6),
+    level: one_of(edit rng, Level.all),
+    context_weight: one_of(edit rng, [0.0, 0.03, 0.2, 1.0]),
+    max_distance: one_of(edit rng, [0.0, 0.3, 0.5, 1.0, 100.0]),
+  }
+
+  checked_outcome(series, rng.between(1, 6), settings, context)
 }
 
 test "the search finds the model's episodes, and declines only if it has none" (
@@ -84,19 +62,66 @@ test "the search finds the model's episodes, and declines only if it has none" (
   lead_up: Small,
 ) {
   var rng = random.new(seed)
-  series = wave(edit rng)
-  wind = wave(edit rng)
+  series = wave(edit rng, 70, 0.05)
+  wind = wave(edit rng, 70, 0.05)
   settings = Settings { lead_up, max_episodes: 3, context_weight: 0.2 }
-  wanted = expected(series, wind, horizon, lead_up)
-  context = [Channel { name: "wind", values: wind, weight: 0.5 }]
+  _ = checked_outcome(series, horizon, settings, [
+    Channel { name: "wind", values: wind, weight: 0.5 },
+  ])
+}
 
-  match analogs.forecast_with(series, horizon, settings, context) {
-    :declined(_) => expect wanted.is_empty()
-    :forecast(forecast) => {
-      expect forecast.episodes.map(episode => episode.start) == wanted.map(pair => pair.1)
-      for rank, episode in forecast.episodes {
-        expect episode.distance.is_near(wanted[rank].0, 1e-9)
-      }
-    }
+test "any call gives the model's forecast, or the model's refusal" (seed: u64) {
+  _ = check_drawn_call(seed)
+}
+
+test "the drawn calls meet every kind of outcome" {
+  outcomes = List.filled_by(400, seed => check_drawn_call(u64(seed)))
+  expect outcomes.count(outcome => outcome is :forecast(found) and found.episodes.size > 1) >= 50
+  expect outcomes.count(outcome => outcome is :declined(:too_little_history(_))) >= 10
+  expect outcomes.count(outcome => outcome is :declined(:recent_gaps(none))) >= 10
+  expect outcomes.count(outcome => outcome is :declined(:recent_gaps(some(_)))) >= 10
+  expect outcomes.count(outcome => outcome is :declined(:no_complete_episode)) >= 10
+  expect outcomes.count(outcome => outcome is :declined(:nothing_close(_))) >= 10
+}
+
+test "exact repeats tie, and go to the later episode" (seed: u64, horizon: Small, lead_up: Small) {
+  var rng = random.new(seed)
+  pattern = wave(edit rng, 7, 0.0)
+  series = List.filled_by(70, at => pattern[at % 7])
+  expect checked_outcome(series, horizon, Settings { lead_up }, []) is :forecast(_)
+}
+
+test "the limit admits an episode at just that distance, and a refusal names it" (seed: u64) {
+  var rng = random.new(seed)
+  series = wave(edit rng, 40, 0.0)
+  strict = Settings { lead_up: 5, max_distance: 0.0 }
+  :declined(:nothing_close(nearest)) =
+    analogs.forecast_with(series, 2, strict) else panic("noise repeated itself exactly")
+
+  just_enough = Settings { ..strict, max_distance: nearest }
+  expect analogs.forecast_with(series, 2, just_enough) is :forecast(found)
+    and found.episodes.map(episode => episode.distance) == [nearest]
+
+  just_under = Settings { ..strict, max_distance: F64.from_bits(nearest.bits() - 1) }
+  expect analogs.forecast_with(series, 2, just_under) == :declined(:nothing_close(nearest))
+}
+
+test "units and levels change no episode" (seed: u64) {
+  var rng = random.new(seed)
+  series = wave(edit rng, 60, 0.02).map(value => (1024.0 * value).round())
+  wind = wave(edit rng, 60, 0.02).map(value => (1024.0 * value).round())
+
+  // These readings convert exactly, so the distances have to be exactly the same.
+  unit = (2.0).powi(rng.between(-900, 900))
+  converted = series.map(value => (value + 1e12) * unit)
+  converted_wind = wind.map(value => (value - 1e12) / unit)
+  expect episodes_of(converted, converted_wind) == episodes_of(series, wind)
+}
+
+fn episodes_of(series: [F64], wind: [F64]) -> List<(Int, F64)> {
+  settings = Settings { lead_up: 5, max_distance: 1.0 }
+  match analogs.forecast_with(series, 2, settings, [Channel { name: "wind", values: wind }]) {
+    :forecast(forecast) => forecast.episodes.map(episode => (episode.start, episode.distance))
+    :declined(_) => []
   }
 }

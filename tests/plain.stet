@@ -1,0 +1,164 @@
+// A slow, plain statement of what the package should answer, written from README.md and NOTES.md.
+// It shares no code with core/, and has to stay that way.
+
+import analogs { Channel, Episode, Forecast, Outcome, Settings }
+
+// What `analogs.forecast_with` should return, apart from rounding.
+pub fn outcome(series: [F64], horizon: Int, settings: Settings, context: [Channel]) -> Outcome {
+  lead_up = settings.lead_up
+  needed = 2 * lead_up + horizon
+  if series.size < needed { return :declined(:too_little_history(needed)) }
+  if has_recent_gaps(series, lead_up) { return :declined(:recent_gaps(none)) }
+
+  channels = context.filter(channel => channel.weight > 0.0 and settings.context_weight > 0.0)
+  for channel in channels {
+    if has_recent_gaps(channel.values, lead_up) { return :declined(:recent_gaps(channel.name)) }
+  }
+
+  ranked = complete_episodes(series, horizon, settings, channels)
+    .sorted_by(episode => (episode.distance, -episode.start))
+  nearest = ranked.first() else return :declined(:no_complete_episode)
+  if nearest.distance > settings.max_distance { return :declined(:nothing_close(nearest.distance)) }
+
+  var chosen = List<Episode>()
+  for episode in ranked {
+    if episode.distance > settings.max_distance or chosen.size == settings.max_episodes { break }
+    if chosen.all(other => episode.end <= other.start or other.end <= episode.start) {
+      chosen.push(episode)
+    }
+  }
+
+  total = chosen.sum(episode => episode.weight)
+  for edit episode in chosen { episode.weight /= total }
+  :forecast(blend(series, horizon, chosen))
+}
+
+// Whether two outcomes are the same, apart from rounding.
+pub fn agree(actual: Outcome, wanted: Outcome) -> Bool {
+  match (actual, wanted) {
+    (:declined(:nothing_close(a)), :declined(:nothing_close(b))) => are_near([a], [b])
+    (:forecast(a), :forecast(b)) =>
+      a.episodes.map(place) == b.episodes.map(place) and are_near(figures(a), figures(b))
+    else => actual == wanted
+  }
+}
+
+fn place(episode: Episode) -> (Int, Int, Int) { (episode.start, episode.continues_at, episode.end) }
+
+fn figures(forecast: Forecast) -> List<F64> {
+  forecast.values
+    + forecast.low
+    + forecast.high
+    + forecast.episodes.flat_map(episode => [episode.distance, episode.weight, episode.shift])
+}
+
+fn are_near(a: [F64], b: [F64]) -> Bool {
+  a.size == b.size and every at, value in a { value == b[at] or value.is_near(b[at], 1e-9) }
+}
+
+fn has_recent_gaps(values: [F64], lead_up: Int) -> Bool {
+  2 * present(values.last_items(lead_up)).size <= lead_up
+}
+
+// Every episode that lacks no reading that it needs. The weights don't add up to 1 yet.
+fn complete_episodes(
+  series: [F64],
+  horizon: Int,
+  settings: Settings,
+  channels: [Channel],
+) -> List<Episode> {
+  lead_up = settings.lead_up
+  unit = series_scale(series, lead_up)
+  channel_units = channels.map(channel => channel_scale(channel.values))
+
+  var episodes = List<Episode>()
+  for start in 0..=series.size - 2 * lead_up - horizon {
+    (continues_at, end) = (start + lead_up, start + lead_up + horizon)
+    gaps = differences(series, start, lead_up)
+    channel_gaps = channels.map(channel => differences(channel.values, start, lead_up))
+    if has_gap(series[continues_at..end]) or has_gap(gaps) or channel_gaps.any(has_gap) { continue }
+
+    var square = in_units(deviation(gaps), unit).powi(2)
+    for index, channel in channels {
+      apart = in_units(root_mean_square(channel_gaps[index]), channel_units[index])
+      square += settings.context_weight * channel.weight * apart * apart
+    }
+
+    distance = square.sqrt()
+    shift = match settings.level {
+      :mean => mean(gaps)
+      :last_reading => gaps[gaps.size - 1]
+    }
+
+    episodes.push(Episode {
+      start,
+      continues_at,
+      end,
+      distance,
+      weight: 1.0 / (distance + 0.05),
+      shift,
+    })
+  }
+
+  episodes
+}
+
+fn blend(series: [F64], horizon: Int, episodes: [Episode]) -> Forecast {
+  var forecast = Forecast { values: [], low: [], high: [], episodes }
+  for step in 0..horizon {
+    paths = episodes
+      .map(episode => (series[episode.continues_at + step] + episode.shift, episode.weight))
+      .sorted()
+    forecast.values.push(paths.sum(((value, weight)) => value * weight))
+    forecast.low.push(paths[0].0)
+    forecast.high.push(paths[paths.size - 1].0)
+  }
+
+  forecast
+}
+
+// Each observed reading of the recent lead-up, less its counterpart in the one at `start`.
+fn differences(values: [F64], start: Int, lead_up: Int) -> List<F64> {
+  var result = List<F64>()
+  for step, reading in values.last_items(lead_up) {
+    if not reading.is_nan() { result.push(reading - values[start + step]) }
+  }
+
+  result
+}
+
+fn series_scale(series: [F64], lead_up: Int) -> F64 {
+  var spreads = List<F64>(), end = series.size
+  while end >= lead_up {
+    stretch = present(series[end - lead_up..end])
+    if 2 * stretch.size > lead_up { spreads.push(deviation(stretch)) }
+    end -= lead_up
+  }
+
+  max(spreads[0], median(spreads))
+}
+
+fn channel_scale(values: [F64]) -> F64 {
+  center = median(present(values))
+  gaps = present(values).map(value => (value - center).abs()).filter(gap => gap > 0.0)
+  if gaps.is_empty() { 0.0 } else { 1.4826 * median(gaps) }
+}
+
+fn in_units(amount: F64, unit: F64) -> F64 {
+  if amount == 0.0 { 0.0 } else { amount / unit }
+}
+
+fn has_gap(values: [F64]) -> Bool { values.any(value => value.is_nan()) }
+
+fn present(values: [F64]) -> List<F64> { values.filter(value => not value.is_nan()) }
+
+fn mean(values: [F64]) -> F64 { values.sum() / F64(values.size) }
+
+fn root_mean_square(values: [F64]) -> F64 { mean(values.map(value => value * value)).sqrt() }
+
+fn deviation(values: [F64]) -> F64 {
+  center = mean(values)
+  root_mean_square(values.map(value => value - center))
+}
+
+fn median(values: [F64]) -> F64 { values.sorted()[(values.size - 1) / 2] }
