@@ -1,0 +1,107 @@
+// A slow, plain statement of how settings are chosen and how the record is kept. It makes every
+// forecast afresh, by giving `analogs.forecast_with` just the readings that were known by then.
+
+import analogs {
+  Channel, Errors, LeadUp, Options, Outcome, Record, Report, Settings, Trial, Weight,
+}
+
+// What `analogs.forecast` should return.
+pub fn report(series: [F64], horizon: Int, context: [Channel], options: Options) -> Report {
+  trials = points(series.size, horizon, options.backtests).map(at => {
+    chosen = best_settings(series[..at], horizon, cut(context, at), options)
+    trial(series, horizon, context, chosen, at)
+  })
+
+  settings = best_settings(series, horizon, context, options)
+  outcome = analogs.forecast_with(series, horizon, settings, context)
+  Report { outcome, settings, record: Record { trials } }
+}
+
+pub fn best_settings(
+  series: [F64],
+  horizon: Int,
+  context: [Channel],
+  options: Options,
+) -> Settings {
+  choices = combinations(horizon, options, not context.is_empty())
+  answers = choices.map(settings => {
+    points(series.size, horizon, options.backtests)
+      .filter_map(at => trial(series, horizon, context, settings, at).errors)
+  })
+
+  var winner: Settings? = none, most_saved = -F64.infinity()
+  for index, own in answers {
+    if answers.any(other => other.size > 2 * own.size) { continue }
+    saved = own.sum(errors => errors.last_value - errors.forecast)
+    if saved > most_saved {
+      winner = choices[index]
+      most_saved = saved
+    }
+  }
+
+  winner else panic("no settings won")
+}
+
+// Forecasts from the readings before `at`, and compares that with those that followed.
+pub fn trial(
+  series: [F64],
+  horizon: Int,
+  context: [Channel],
+  settings: Settings,
+  at: Int,
+) -> Trial {
+  outcome = analogs.forecast_with(series[..at], horizon, settings, cut(context, at))
+  Trial {
+    at,
+    settings,
+    outcome,
+    errors: errors_of(outcome, series[..at], series[at..at + horizon]),
+  }
+}
+
+fn errors_of(outcome: Outcome, known: [F64], followed: [F64]) -> Errors? {
+  :forecast(forecast) = outcome else return none
+  observed = known.filter(reading => not reading.is_nan())
+  last_value = observed[observed.size - 1]
+  steps = List.filled_by(followed.size, step => step).filter(step => not followed[step].is_nan())
+  Errors {
+    readings: steps.size,
+    forecast: steps.sum(step => (followed[step] - forecast.values[step]).abs()),
+    last_value: steps.sum(step => (followed[step] - last_value).abs()),
+  }
+}
+
+fn combinations(horizon: Int, options: Options, has_context: Bool) -> List<Settings> {
+  usual: List<LeadUp> = [
+    max(horizon / 2, 4),
+    max(horizon, 8),
+    max(2 * horizon, 16),
+    max(4 * horizon, 32),
+  ]
+  lead_ups = if options.lead_ups.is_empty() { usual } else { options.lead_ups }
+  weights: List<Weight> = if has_context { options.context_weights } else { [0.0] }
+  lead_ups.flat_map(lead_up => weights.flat_map(context_weight => {
+    options.max_episodes.flat_map(max_episodes => options.levels.map(level => {
+      Settings { lead_up, max_episodes, level, context_weight, max_distance: options.max_distance }
+    }))
+  }))
+}
+
+// The forecast points, latest first. Each has a reading before it, and a whole horizon after it.
+fn points(size: Int, horizon: Int, limit: Int) -> List<Int> {
+  var found = List<Int>(), at = size - horizon
+  while at >= 1 and found.size < limit {
+    found.push(at)
+    at -= horizon
+  }
+
+  found
+}
+
+fn cut(context: [Channel], at: Int) -> List<Channel> {
+  context.map(channel => Channel {
+    name: channel.name,
+    values: channel.values[..at],
+    weight: channel.weight,
+  })
+}

@@ -1,0 +1,104 @@
+// Compares the chosen settings and the record with plain_backtests.stet.
+
+import analogs { Channel, Count, LeadUp, Level, Options, Record, Report, Settings, Weight }
+import random
+import ./plain_backtests
+
+const lead_ups: List<LeadUp> = [2, 3, 5, 8]
+const max_episodes: List<Count> = [1, 2, 4]
+const context_weights: List<Weight> = [0.0, 0.1, 1.0]
+
+// A noisy cycle with a few gaps. It's in whole numbers, so that settings often tie.
+fn readings(edit rng: random.Rng, size: Int) -> List<F64> {
+  List.filled_by(size, at => if rng.chance(0.04) {
+    F64.nan()
+  } else {
+    F64(2 * (at % 5) + rng.below(3))
+  })
+}
+
+// One to three of the items, in any order, and perhaps with repeats.
+fn some_of<T: Copy>(edit rng: random.Rng, items: [T]) -> List<T> {
+  List.filled_by(rng.between(1, 3), _ => items[rng.below(items.size)])
+}
+
+// The figures follow from the trials' errors, as README.md describes them.
+fn check_figures(record: Record) {
+  errors = record.trials.filter_map(trial => trial.errors)
+  expect record.answered() == errors.size
+  expect record.declined() == record.trials.count(trial => trial.outcome is :declined(_))
+  expect record.wins() == errors.count(both => both.last_value - both.forecast > 0.0)
+  expect record.losses() == errors.count(both => both.last_value - both.forecast < 0.0)
+
+  count = F64(errors.sum(both => both.readings))
+  ours = errors.sum(both => both.forecast)
+  theirs = errors.sum(both => both.last_value)
+  expect record.mean_error() == if count == 0.0 { none } else { ours / count }
+  expect record.last_value_error() == if count == 0.0 { none } else { theirs / count }
+  match record.skill() {
+    some(skill) => expect skill.is_near((theirs - ours) / theirs, 1e-9)
+    none => expect theirs == 0.0
+  }
+}
+
+fn checked_report(series: [F64], horizon: Int, context: [Channel], options: Options) -> Report {
+  report = analogs.forecast(series, horizon, context, options)
+  expect report == plain_backtests.report(series, horizon, context, options)
+  check_figures(report.record)
+  report
+}
+
+test "any call gives the model's settings, outcome and record" (seed: u64) {
+  var rng = random.new(seed)
+  size = rng.below(70)
+  series = readings(edit rng, size)
+  values = List.filled_by(rng.below(3), _ => readings(edit rng, size))
+  context = values.map(channel => Channel { name: "weather", values: channel, weight: 0.5 })
+  options = Options {
+    lead_ups: some_of(edit rng, lead_ups),
+    max_episodes: some_of(edit rng, max_episodes),
+    levels: some_of(edit rng, Level.all),
+    context_weights: some_of(edit rng, context_weights),
+    max_distance: [0.2, 0.5, 2.0][rng.below(3)],
+    backtests: rng.between(1, 5),
+  }
+
+  _ = checked_report(series, rng.between(1, 4), context, options)
+}
+
+test "so does one with the default lists" {
+  var rng = random.new(1)
+  series = readings(edit rng, 150)
+  wind = readings(edit rng, 150)
+  context = List.filled(each(0, 1), Channel { name: "wind", values: wind })
+  _ = checked_report(series, each(3, 9), context, Options { backtests: 3 })
+}
+
+test "every combination of the options wins on some series" {
+  options = Options {
+    lead_ups: [2, 4],
+    max_episodes: [1, 3],
+    context_weights: [0.0, 0.1],
+    backtests: 2,
+  }
+
+  var winners = List<Settings>()
+  for seed in 0..300 {
+    var rng = random.new(seed)
+    series = readings(edit rng, 50)
+    wind = readings(edit rng, 50)
+    report = analogs.forecast(series, 2, [Channel { name: "wind", values: wind }], options)
+    winners.push_unique(report.settings)
+  }
+
+  expect winners.size == 16
+}
+
+expect Options {} == Options {
+  lead_ups: [],
+  max_episodes: [5, 3, 10],
+  levels: [:mean, :last_reading],
+  context_weights: [1.0, 0.1, 0.0],
+  max_distance: 0.5,
+  backtests: 30,
+}
