@@ -125,3 +125,26 @@ fn episodes_of(series: [F64], wind: [F64]) -> List<(Int, F64)> {
     :declined(_) => []
   }
 }
+
+test "thousands of readings and a lead-up in the hundreds agree too" (seed: u64) {
+  set_time_limit(120s)
+  var rng = random.new(seed)
+  size = rng.between(2000, 5000)
+  missing = one_of(edit rng, [0.0, 0.0005, 0.002])
+  series = wave(edit rng, size, missing)
+  wind = wave(edit rng, size, missing)
+  sun = wave(edit rng, size, 0.0)
+  context = [
+    Channel { name: "wind", values: wind, weight: 0.3 },
+    Channel { name: "sun", values: sun, weight: 0.1 },
+  ]
+
+  settings = Settings {
+    lead_up: rng.between(100, 600),
+    max_episodes: rng.between(1, 15),
+    level: one_of(edit rng, Level.all),
+    max_distance: one_of(edit rng, [0.5, 0.7, 2.0]),
+  }
+
+  _ = checked_outcome(series, rng.between(1, 300), settings, context)
+}
