@@ -7,7 +7,7 @@ import random
 import ./plain
 import ./plain_backtests
 
-type Mismatch { part: Text, readings: Int }
+data Mismatch { part: Text, readings: Int }
 
 // A noisy daily cycle on a rising level, with a gap about once in a hundred days.
 fn readings(size: Int, day: Int, growth: F64, edit rng: random.Rng) -> List<F64> {
