@@ -57,6 +57,15 @@ pub fn forecast(
     }
   }
 
+  // No forecast point is left out of the record, however it went.
+  claim if succeeds {
+    result.record.trials.size == min(options.backtests, max(series.size - 1, 0) / horizon)
+      and every index, trial in result.record.trials {
+        trial.at == series.size - (index + 1) * horizon
+          and accuracy.are_fair(trial.errors, trial.outcome, series, trial.at)
+      }
+  }
+
   plan = Plan.new(horizon, options, not context.is_empty())
   backtest.report(History.checked(series, context), plan)
 }

@@ -18,6 +18,7 @@ pub fn report(history: History, plan: Plan) -> Report {
     past.at == history.series.size - (index + 1) * plan.horizon
       and past.at >= 1
       and says_now(history.before(past.at), plan, past.settings, past.outcome)
+      and accuracy.are_fair(past.errors, past.outcome, history.series, past.at)
   }
 
   // The oldest trial needs as many rounds before it as today's forecast does.
@@ -39,6 +40,7 @@ fn trial(history: History, plan: Plan, rounds: [Round], back: Int) -> Trial {
 
   claim result.at == history.series.size - back * plan.horizon and result.at >= 1
   claim says_now(history.before(result.at), plan, result.settings, result.outcome)
+  claim accuracy.are_fair(result.errors, result.outcome, history.series, result.at)
 
   at = history.series.size - back * plan.horizon
   proof older_rounds_are_shared(history, plan, rounds, back, at)
