@@ -1,6 +1,7 @@
 // Moves the chosen episodes to the present level, and blends what followed them.
 
 import ./history { is_observed }
+import ./promises { is_blended, is_blended_at, is_range, weighted_sum }
 import ./selection { Candidate }
 
 // Added to each distance before it's inverted, so that an exact match doesn't silence the others.
@@ -33,7 +34,10 @@ pub fn of(
   horizon: Size,
   level: Level,
 ) -> Forecast {
+  require not chosen.is_empty()
+
   claim result.values.size == horizon and result.low.size == horizon and result.high.size == horizon
+  claim is_blended(result, series)
   claim result.episodes.size == chosen.size
   claim every rank, episode in result.episodes {
     episode.start == chosen[rank].start
@@ -65,23 +69,47 @@ fn describe(
 }
 
 fn combine(series: [F64], take episodes: List<Episode>, horizon: Size) -> Forecast {
-  var values = List<F64>(), low = List<F64>(), high = List<F64>()
-  for step in 0..horizon {
-    var blended = 0.0, lowest = F64.infinity(), highest = -F64.infinity()
-    for episode in episodes {
-      value = series[episode.continues_at + step] + episode.shift
-      blended += episode.weight * value
-      lowest = min(lowest, value)
-      highest = max(highest, value)
+  require not episodes.is_empty()
+
+  claim result.values.size == horizon and identical(result.episodes, episodes)
+  claim is_blended(result, series)
+
+  steps = List.filled_by(horizon, step => blend_step(series, episodes, step))
+  Forecast {
+    values: steps.map(step => step.value),
+    low: steps.map(step => step.low),
+    high: steps.map(step => step.high),
+    episodes,
+  }
+}
+
+data Step { value: F64, low: F64, high: F64 }
+
+fn blend_step(series: [F64], episodes: [Episode], step: Size) -> Step {
+  require not episodes.is_empty()
+
+  claim is_blended_at(result.value, result.low, result.high, episodes, series, step)
+
+  var blended = 0.0, low = F64.infinity(), high = -F64.infinity()
+  for rank, episode in episodes {
+    invariant identical(blended, weighted_sum(episodes[..rank], series, step))
+    invariant if rank == 0 {
+      low == F64.infinity() and high == -F64.infinity()
+    } else {
+      blended.is_nan() or is_range(low, high, episodes[..rank], series, step)
     }
 
-    // Rounding can leave a weighted mean just outside the values that went into it.
-    values.push(min(max(blended, lowest), highest))
-    low.push(lowest)
-    high.push(highest)
+    value = series[episode.continues_at + step] + episode.shift
+    blended += episode.weight * value
+    low = min(low, value)
+    high = max(high, value)
   }
 
-  Forecast { values, low, high, episodes }
+  // The limit on readings should rule this out, but that's beyond the prover.
+  if blended.is_nan() { panic("a blend isn't a number") }
+
+  // Rounding can leave a weighted mean just outside the values that went into it.
+  Step { value: min(max(blended, low), high), low, high }
 }
 
 fn closeness(candidate: Candidate) -> F64 { 1.0 / (candidate.distance + softening) }
