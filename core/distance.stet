@@ -4,6 +4,7 @@
 // that the recent lead-up lacks are skipped. But a stretch that lacks one that the recent lead-up
 // has gets a NaN, since its gap could hide the very thing that makes the present unusual.
 
+import ./formula
 import ./history { is_observed }
 import ./scale
 
@@ -12,6 +13,12 @@ const batch_size = 16
 
 // Compares shapes: a constant offset between two stretches counts for nothing.
 pub fn of_shapes(series: [F64], lead_up: Int, count: Int) -> List<F64> {
+  require lead_up >= 1, 0 <= count <= series.size - lead_up
+
+  claim result.size == count and every start, square in result {
+    identical(square, formula.shape_square(series, lead_up, start))
+  }
+
   recent = series.last_items(lead_up)
   unit = scale.of_series(series, lead_up)
   pairs = F64(recent.count(is_observed))
@@ -28,6 +35,12 @@ pub fn of_shapes(series: [F64], lead_up: Int, count: Int) -> List<F64> {
 
 // Compares values as they are: a hot day isn't like a cold one that has the same shape.
 pub fn of_values(values: [F64], lead_up: Int, count: Int) -> List<F64> {
+  require lead_up >= 1, 0 <= count <= values.size - lead_up
+
+  claim result.size == count and every start, square in result {
+    identical(square, formula.channel_square(values, lead_up, start))
+  }
+
   recent = values.last_items(lead_up)
   unit = scale.of_channel(values)
   pairs = F64(recent.count(is_observed))
@@ -59,15 +72,40 @@ simd fn sum_differences(
   offsets: [F64],
   per_unit: F64,
 ) -> (List<F64>, List<F64>) {
+  proved require offsets.size + recent.size <= values.size
+
+  claim result.0.size == offsets.size and result.1.size == offsets.size
+  claim every start in 0..offsets.size {
+    identical(
+      (result.0[start], result.1[start]),
+      formula.sums(values, recent, start, offsets[start], per_unit, recent.size),
+    )
+  }
+
   // The last batch runs on into padding, whose results are dropped.
   padded = values + [0.0; batch_size]
   var sums = List<F64>(), squares = List<F64>()
   for from in 0..offsets.size by batch_size {
+    invariant sums.size == from and squares.size == from
+    invariant every start in 0..from {
+      identical(
+        (sums[start], squares[start]),
+        formula.sums(values, recent, start, offsets[start], per_unit, recent.size),
+      )
+    }
+
     used = min(batch_size, offsets.size - from)
     var offset = [0.0; batch_size], sum = [0.0; batch_size], square = [0.0; batch_size]
     offset[..used].copy_from(offsets[from..from + used])
 
     for step, reading in recent {
+      invariant every lane in 0..used {
+        identical(
+          (sum[lane], square[lane]),
+          formula.sums(values, recent, from + lane, offsets[from + lane], per_unit, step),
+        )
+      }
+
       if not is_observed(reading) { continue }
       earlier = padded[from + step..from + step + batch_size]
       for lane in 0..batch_size {

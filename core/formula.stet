@@ -1,0 +1,58 @@
+// What a distance is, for one stretch at a time. Only claims use this. The code compares many
+// stretches at once, and is proved to give these very numbers.
+
+import ./scale
+
+// The variance of the differences between the stretch at `start` and the recent lead-up.
+pub spec fn shape_square(series: [F64], lead_up: Int, start: Int) -> F64 {
+  if not 1 <= lead_up <= series.size { return F64.nan() }
+  recent = series[series.size - lead_up..]
+  origin = recent.find_where(reading => not reading.is_nan()) else return F64.nan()
+  unit = scale.of_series(series, lead_up)
+  shape = recent.map(reading => reading - recent[origin])
+  (sum, square) = sums(series, shape, start, reading_at(series, start + origin), per(unit), lead_up)
+  mean = sum / pairs(recent)
+  mean_square = square / pairs(recent)
+  in_units(
+    if mean_square.is_finite() { max(mean_square - mean * mean, 0.0) } else { mean_square },
+    unit,
+  )
+}
+
+// The mean squared difference between a channel's stretch at `start` and its recent lead-up.
+pub spec fn channel_square(values: [F64], lead_up: Int, start: Int) -> F64 {
+  if not 1 <= lead_up <= values.size { return F64.nan() }
+  recent = values[values.size - lead_up..]
+  unit = scale.of_channel(values)
+  in_units(sums(values, recent, start, 0.0, per(unit), lead_up).1 / pairs(recent), unit)
+}
+
+// Adds up the differences from the first observed `steps` of `recent`, and their squares.
+pub spec fn sums(
+  values: [F64],
+  recent: [F64],
+  start: Int,
+  offset: F64,
+  per_unit: F64,
+  steps: Int,
+) -> (F64, F64) {
+  if not 1 <= steps <= recent.size { return (0.0, 0.0) }
+  (sum, square) = sums(values, recent, start, offset, per_unit, steps - 1)
+  if recent[steps - 1].is_nan() { return (sum, square) }
+  difference = (reading_at(values, start + steps - 1) - offset - recent[steps - 1]) * per_unit
+  (sum + difference, square + difference * difference)
+}
+
+spec fn reading_at(values: [F64], at: Int) -> F64 {
+  if 0 <= at < values.size { values[at] } else { F64.nan() }
+}
+
+spec fn pairs(recent: [F64]) -> F64 { F64(recent.count(reading => not reading.is_nan())) }
+
+// A unit that's too small for a normal float is divided by in two parts.
+spec fn per(unit: F64) -> F64 { 1.0 / max(unit, F64.smallest_normal()) }
+
+spec fn in_units(square: F64, unit: F64) -> F64 {
+  rest = F64.smallest_normal() / unit
+  if unit >= F64.smallest_normal() or square == 0.0 { square } else { square * rest * rest }
+}
