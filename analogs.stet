@@ -7,6 +7,7 @@ pub module
 import ./core/accuracy
 import ./core/backtest
 import ./core/blend
+import ./core/grounds
 import ./core/history { History }
 import ./core/predict
 import ./core/promises
@@ -57,6 +58,19 @@ pub fn forecast(
     }
   }
 
+  // It declines just when it has to, and otherwise relies on the nearest episodes.
+  claim if succeeds {
+    grounds.justify(result.outcome, History { series, context }, horizon, result.settings)
+      and every trial in result.record.trials {
+        grounds.justify(
+          trial.outcome,
+          History { series, context }.before(trial.at),
+          horizon,
+          trial.settings,
+        )
+      }
+  }
+
   // No forecast point is left out of the record, however it went.
   claim if succeeds {
     result.record.trials.size == min(options.backtests, max(series.size - 1, 0) / horizon)
@@ -79,6 +93,9 @@ pub fn forecast_with(
 ) -> Outcome fails InvalidInput {
   claim succeeds == history.is_valid(series, context)
   claim if succeeds { promises.are_kept(result, series, horizon, settings) }
+  claim if succeeds {
+    grounds.justify(result, History { series, context }, horizon, settings)
+  }
 
   predict.outcome(History.checked(series, context), horizon, settings)
 }

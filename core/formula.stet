@@ -1,10 +1,27 @@
 // What a distance is, for one stretch at a time. Only claims use this. The code compares many
 // stretches at once, and is proved to give these very numbers.
 
+import ./history { Channel, History }
 import ./scale
+
+pub spec fn distance(history: History, lead_up: Int, context_weight: F64, start: Int) -> F64 {
+  shape = shape_square(history.series, lead_up, start)
+  context = context_square(history.context, lead_up, start)
+  if context_weight == 0.0 { shape.sqrt() } else { (shape + context_weight * context).sqrt() }
+}
+
+// Every channel that has a weight adds its part.
+pub spec fn context_square(context: [Channel], lead_up: Int, start: Int) -> F64 {
+  last = context.last() else return 0.0
+  others = context_square(context[..context.size - 1], lead_up, start)
+  if last.weight == 0.0 { return others }
+  others + last.weight * channel_square(last.values, lead_up, start)
+}
 
 // The variance of the differences between the stretch at `start` and the recent lead-up.
 pub spec fn shape_square(series: [F64], lead_up: Int, start: Int) -> F64 {
+  opaque
+
   if not 1 <= lead_up <= series.size { return F64.nan() }
   recent = series[series.size - lead_up..]
   origin = recent.find_where(reading => not reading.is_nan()) else return F64.nan()
@@ -21,6 +38,8 @@ pub spec fn shape_square(series: [F64], lead_up: Int, start: Int) -> F64 {
 
 // The mean squared difference between a channel's stretch at `start` and its recent lead-up.
 pub spec fn channel_square(values: [F64], lead_up: Int, start: Int) -> F64 {
+  opaque
+
   if not 1 <= lead_up <= values.size { return F64.nan() }
   recent = values[values.size - lead_up..]
   unit = scale.of_channel(values)

@@ -1,9 +1,11 @@
 // One forecast, from one history and one choice of settings.
 
-import ./blend { Forecast, Level }
+import ./blend { Episode, Forecast, Level }
+import ./grounds
 import ./history { History, Weight }
 import ./promises
 import ./search { Count, LeadUp, Refusal, Search }
+import ./selection { Candidate }
 
 pub type Distance = F64 where it.is_finite() and it >= 0.0
 
@@ -23,13 +25,37 @@ pub type Outcome = forecast(Forecast) | declined(Refusal)
 
 pub fn outcome(history: History, horizon: Count, settings: Settings) -> Outcome {
   claim promises.are_kept(result, history.series, horizon, settings)
+  claim grounds.justify(result, history, horizon, settings)
 
   Settings { lead_up, max_episodes, level, context_weight, max_distance } = settings
   chosen = {
-    Search.new(history, horizon, lead_up).nearest(context_weight, max_episodes, max_distance)
+    found = Search.new(history, horizon, lead_up)
+    proof search.lists_every_episode(found, history, lead_up, horizon, context_weight)
+    found.nearest(context_weight, max_episodes, max_distance)
   } catch refusal {
     return :declined(refusal)
   }
 
-  :forecast(blend.of(history.series, chosen, lead_up, horizon, level))
+  forecast = blend.of(history.series, chosen, lead_up, horizon, level)
+  proof episodes_stand_for_picks(chosen, forecast.episodes, lead_up + horizon, max_episodes)
+  :forecast(forecast)
+}
+
+proof fn episodes_stand_for_picks(
+  picks: [Candidate],
+  episodes: [Episode],
+  length: Int,
+  limit: Int,
+) {
+  require episodes.size == picks.size and every rank, episode in episodes {
+    episode.start == picks[rank].start and identical(episode.distance, picks[rank].distance)
+  }
+
+  claim every candidate: Candidate {
+    if selection.is_accounted_for(candidate, picks, length, limit) {
+      grounds.is_accounted_for(candidate.start, candidate.distance, episodes, length, limit)
+    }
+  }
+
+  prove every rank, pick in picks { pick.start == episodes[rank].start }
 }

@@ -1,6 +1,8 @@
 // Finds the past episodes whose lead-ups resemble the recent one, or says why there are none.
 
 import ./distance
+import ./formula
+import ./grounds { has_no_gap, has_recent_gaps, is_episode }
 import ./history { Channel, History, Weight, is_observed }
 import ./scale { is_mostly_observed }
 import ./selection { Candidate }
@@ -42,7 +44,13 @@ pub type Search {
 }
 
 pub fn Search.new(history: History, horizon: Count, lead_up: LeadUp) -> Search fails Refusal {
-  claim if succeeds { result.is_of(history.series, lead_up, horizon) }
+  claim if history.series.size < 2 * lead_up + horizon {
+    fails :too_little_history(needed) and needed == 2 * lead_up + horizon
+  } else if has_recent_gaps(history.series, lead_up) {
+    fails :recent_gaps(none)
+  } else {
+    succeeds and result.is_of(history, lead_up, horizon)
+  }
 
   series = history.series
   needed = lead_up + horizon + lead_up  // One episode, and then the recent lead-up.
@@ -50,16 +58,15 @@ pub fn Search.new(history: History, horizon: Count, lead_up: LeadUp) -> Search f
   if not is_mostly_observed(series.last_items(lead_up)) { fail :recent_gaps(none) }
 
   count = series.size - needed + 1
-  channels = history.context.filter(channel => channel.weight > 0.0)
   shapes = distance.of_shapes(series, lead_up, count)
-  contexts = context_distances(channels, lead_up, count)
+  contexts = context_distances(history.context, lead_up, count)
   stretches = observed_starts(series, lead_up, horizon, count)
     .map(start => Stretch { start, shape: shapes[start], context: contexts[start] })
 
   Search {
     episode_length: lead_up + horizon,
     stretches,
-    unusable_channel: unusable_channel(channels, lead_up),
+    unusable_channel: unusable_channel(history.context, lead_up),
   }
 }
 
@@ -80,6 +87,24 @@ pub fn Search.nearest(
     }
   }
 
+  spec all = @candidates(context_weight)
+
+  claim if succeeds {
+    selection.are_in_order(result)
+      and (every pick in result { all.has(pick) })
+      and every candidate in all {
+        if candidate.distance <= max_distance {
+          selection.is_accounted_for(candidate, result, @episode_length, limit)
+        }
+      }
+  }
+
+  claim if context_weight > 0.0 and @unusable_channel is some(name) {
+    fails :recent_gaps(some(named)) and named == name
+  } else if fails refusal {
+    explains(refusal, all) and every candidate in all { not candidate.distance <= max_distance }
+  }
+
   if context_weight > 0.0 and @unusable_channel is some(name) { fail :recent_gaps(name) }
 
   candidates = @candidates(context_weight)
@@ -88,7 +113,7 @@ pub fn Search.nearest(
   chosen
 }
 
-fn Search.candidates(self, context_weight: Weight) -> List<Candidate> {
+pub fn Search.candidates(self, context_weight: Weight) -> List<Candidate> {
   @stretches.map(stretch => Candidate {
     start: stretch.start,
     distance: stretch.distance(context_weight),
@@ -103,9 +128,20 @@ fn Stretch.distance(self, context_weight: Weight) -> F64 {
 }
 
 fn why_none_is_close(candidates: [Candidate]) -> Refusal {
+  claim explains(result, candidates)
+
   match candidates.min_by(candidate => candidate.distance) {
     some(nearest) if not nearest.distance.is_nan() => :nothing_close(nearest.distance)
     else => :no_complete_episode
+  }
+}
+
+spec fn explains(refusal: Refusal, candidates: [Candidate]) -> Bool {
+  match refusal {
+    :no_complete_episode => every candidate in candidates { candidate.distance.is_nan() }
+    :nothing_close(nearest) => (any candidate in candidates { candidate.distance == nearest })
+      and every candidate in candidates { not candidate.distance < nearest }
+    else => false
   }
 }
 
@@ -115,9 +151,22 @@ fn observed_starts(series: [F64], lead_up: LeadUp, horizon: Count, count: Size) 
     start < count and has_no_gap(series, start + lead_up, start + lead_up + horizon)
   }
 
+  claim every start in 0..count {
+    if has_no_gap(series, start + lead_up, start + lead_up + horizon) {
+      any found in result { found == start }
+    }
+  }
+
   var starts = List<Size>(), unbroken_from: Int = lead_up
   for at in lead_up..lead_up + horizon + count - 1 {
     invariant has_no_gap(series, unbroken_from, at)
+    invariant unbroken_from == lead_up
+      or (lead_up < unbroken_from <= at and series[unbroken_from - 1].is_nan())
+    invariant every start in 0..at + 1 - horizon - lead_up {
+      if has_no_gap(series, start + lead_up, start + lead_up + horizon) {
+        any found in starts { found == start }
+      }
+    }
 
     if not is_observed(series[at]) {
       unbroken_from = at + 1
@@ -129,28 +178,82 @@ fn observed_starts(series: [F64], lead_up: LeadUp, horizon: Count, count: Size) 
   starts
 }
 
-fn context_distances(channels: [Channel], lead_up: LeadUp, count: Size) -> List<F64> {
+fn context_distances(context: [Channel], lead_up: LeadUp, count: Size) -> List<F64> {
+  claim result.size == count and every start, total in result {
+    identical(total, formula.context_square(context, lead_up, start))
+  }
+
   var totals = List.filled(count, 0.0)
-  for channel in channels {
-    for start, square in distance.of_values(channel.values, lead_up, count) {
-      totals[start] += channel.weight * square
+  for index, channel in context {
+    invariant totals.size == count and every start, total in totals {
+      identical(total, formula.context_square(context[..index], lead_up, start))
     }
+
+    if channel.weight == 0.0 { continue }
+    squares = distance.of_values(channel.values, lead_up, count)
+    for start, edit total in totals { total += channel.weight * squares[start] }
   }
 
   totals
 }
 
-fn unusable_channel(channels: [Channel], lead_up: LeadUp) -> Text? {
-  channels.first_where(channel => not is_mostly_observed(channel.values.last_items(lead_up)))?.name
+fn unusable_channel(context: [Channel], lead_up: LeadUp) -> Text? {
+  claim names(result, grounds.first_with_gaps(context, lead_up))
+
+  context.first_where(channel => {
+    channel.weight > 0.0 and not is_mostly_observed(channel.values.last_items(lead_up))
+  })?.name
 }
 
-pub spec fn has_no_gap(series: [F64], from: Int, to: Int) -> Bool {
-  every at in from..to { 0 <= at < series.size and not series[at].is_nan() }
+spec fn names(name: Text?, channel: Channel?) -> Bool {
+  if channel is some(found) { name is some(text) and text == found.name } else { name is none }
 }
 
-pub spec fn Search.is_of(self, series: [F64], lead_up: Int, horizon: Int) -> Bool {
-  @episode_length == lead_up + horizon and every stretch in @stretches {
-    stretch.start + lead_up + horizon <= series.size - lead_up
-      and has_no_gap(series, stretch.start + lead_up, stretch.start + lead_up + horizon)
+// It has every possible episode and no others, each with the parts of its true distance.
+pub spec fn Search.is_of(self, history: History, lead_up: Int, horizon: Int) -> Bool {
+  series = history.series
+  @episode_length == lead_up + horizon
+    and names(@unusable_channel, grounds.first_with_gaps(history.context, lead_up))
+    and (every stretch in @stretches {
+      is_episode(series, lead_up, horizon, stretch.start)
+        and identical(stretch.shape, formula.shape_square(series, lead_up, stretch.start))
+        and identical(
+          stretch.context,
+          formula.context_square(history.context, lead_up, stretch.start),
+        )
+    })
+    and every start in 0..series.size {
+      if is_episode(series, lead_up, horizon, start) {
+        any stretch in @stretches { stretch.start == start }
+      }
+    }
+}
+
+// There's a candidate for every possible episode and for nothing else, at its true distance.
+pub proof fn lists_every_episode(
+  search: Search,
+  history: History,
+  lead_up: Int,
+  horizon: Int,
+  context_weight: Weight,
+) {
+  require search.is_of(history, lead_up, horizon)
+
+  spec all = search.candidates(context_weight)
+
+  claim every candidate in all {
+    is_episode(history.series, lead_up, horizon, candidate.start)
+      and identical(
+        candidate.distance,
+        formula.distance(history, lead_up, context_weight, candidate.start),
+      )
   }
+
+  claim every start in 0..history.series.size {
+    if is_episode(history.series, lead_up, horizon, start) {
+      any candidate in all { candidate.start == start }
+    }
+  }
+
+  prove every index, stretch in search.stretches { all[index].start == stretch.start }
 }

@@ -17,14 +17,26 @@ pub fn nearest_apart(
   claim result.is_empty()
     == every candidate in candidates { not candidate.distance <= max_distance }
   claim every pick in result { pick.distance <= max_distance and candidates.has(pick) }
-  claim are_separate(result, length)
+  claim are_separate(result, length) and are_in_order(result)
+  claim every candidate in candidates {
+    if candidate.distance <= max_distance { is_accounted_for(candidate, result, length, limit) }
+  }
 
   var open = candidates.filter(candidate => candidate.distance <= max_distance)
   var chosen = List<Candidate>()
-  for _ in 0..limit {
+  for count in 0..limit {
+    invariant chosen.size == count and are_in_order(chosen)
+    invariant every candidate in candidates {
+      if candidate.distance <= max_distance {
+        open.has(candidate) or is_covered(candidate, chosen, length)
+      }
+    }
+
     invariant every pick in open { pick.distance <= max_distance and candidates.has(pick) }
     invariant every pick in chosen {
-      every other in open { are_apart(pick.start, other.start, length) }
+      every other in open {
+        are_apart(pick.start, other.start, length) and precedes(pick, other)
+      }
     }
 
     at = open.find_min_by(candidate => (candidate.distance, -candidate.start)) else break
@@ -43,5 +55,33 @@ pub spec fn are_separate(picks: [Candidate], length: Int) -> Bool {
     every j, b in picks {
       i == j or a.start + length <= b.start or b.start + length <= a.start
     }
+  }
+}
+
+// It's nearer, or it's as near and no earlier.
+pub spec fn precedes(a: Candidate, b: Candidate) -> Bool {
+  a.distance < b.distance or (a.distance == b.distance and a.start >= b.start)
+}
+
+pub spec fn are_in_order(picks: [Candidate]) -> Bool {
+  every i, a in picks {
+    every j, b in picks { i >= j or precedes(a, b) }
+  }
+}
+
+// A candidate was picked, or overlaps a better pick, or else better picks filled every place.
+pub spec fn is_accounted_for(
+  candidate: Candidate,
+  picks: [Candidate],
+  length: Int,
+  limit: Int,
+) -> Bool {
+  is_covered(candidate, picks, length)
+    or (picks.size == limit and every pick in picks { precedes(pick, candidate) })
+}
+
+spec fn is_covered(candidate: Candidate, picks: [Candidate], length: Int) -> Bool {
+  any pick in picks {
+    precedes(pick, candidate) and -length < pick.start - candidate.start < length
   }
 }

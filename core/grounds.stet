@@ -1,0 +1,111 @@
+// When a call has to forecast and from which episodes, and when it has to decline and why.
+
+import ./blend { Episode }
+import ./formula
+import ./history { Channel, History }
+import ./predict { Outcome, Settings }
+
+pub spec fn justify(outcome: Outcome, history: History, horizon: Int, settings: Settings) -> Bool {
+  Settings { lead_up, context_weight, max_distance, .. } = settings
+  series = history.series
+  if series.size < 2 * lead_up + horizon {
+    return outcome is :declined(:too_little_history(needed)) and needed == 2 * lead_up + horizon
+  }
+
+  if has_recent_gaps(series, lead_up) { return outcome is :declined(:recent_gaps(none)) }
+  if context_weight > 0.0 and first_with_gaps(history.context, lead_up) is some(channel) {
+    return outcome is :declined(:recent_gaps(some(name))) and name == channel.name
+  }
+
+  match outcome {
+    :forecast(forecast) => are_nearest(forecast.episodes, history, horizon, settings)
+
+    // A distance is a NaN if the lead-up lacks a reading that the recent one has.
+    :declined(:no_complete_episode) => every start in 0..series.size {
+      if is_episode(series, lead_up, horizon, start) { distance(history, settings, start).is_nan() }
+    }
+
+    :declined(:nothing_close(nearest)) => nearest > max_distance
+      and (any start in 0..series.size {
+        is_episode(series, lead_up, horizon, start)
+          and distance(history, settings, start) == nearest
+      })
+      and every start in 0..series.size {
+        if is_episode(series, lead_up, horizon, start) {
+          not distance(history, settings, start) < nearest
+        }
+      }
+
+    :declined(_) => false
+  }
+}
+
+// They're listed nearest first, with their true distances. Any other episode that's close enough
+// overlaps a better one, or else better ones took every place.
+spec fn are_nearest(
+  episodes: [Episode],
+  history: History,
+  horizon: Int,
+  settings: Settings,
+) -> Bool {
+  (every rank, episode in episodes {
+    episode.distance == distance(history, settings, episode.start)
+      and every better in 0..rank { precedes(episodes[better], episode.start, episode.distance) }
+  })
+    and every start in 0..history.series.size {
+      how_far = distance(history, settings, start)
+      if is_episode(history.series, settings.lead_up, horizon, start)
+          and how_far <= settings.max_distance {
+        is_accounted_for(
+          start,
+          how_far,
+          episodes,
+          settings.lead_up + horizon,
+          settings.max_episodes,
+        )
+      }
+    }
+}
+
+pub spec fn is_accounted_for(
+  start: Int,
+  how_far: F64,
+  episodes: [Episode],
+  length: Int,
+  limit: Int,
+) -> Bool {
+  (any episode in episodes {
+    precedes(episode, start, how_far) and -length < episode.start - start < length
+  }) or (episodes.size == limit and every episode in episodes { precedes(episode, start, how_far) })
+}
+
+spec fn precedes(episode: Episode, start: Int, how_far: F64) -> Bool {
+  episode.distance < how_far or (episode.distance == how_far and episode.start >= start)
+}
+
+spec fn distance(history: History, settings: Settings, start: Int) -> F64 {
+  formula.distance(history, settings.lead_up, settings.context_weight, start)
+}
+
+// It's over before the recent lead-up begins, and its continuation was fully observed.
+pub spec fn is_episode(series: [F64], lead_up: Int, horizon: Int, start: Int) -> Bool {
+  0 <= start <= series.size - 2 * lead_up - horizon
+    and has_no_gap(series, start + lead_up, start + lead_up + horizon)
+}
+
+pub spec fn has_no_gap(series: [F64], from: Int, to: Int) -> Bool {
+  every at in from..to { 0 <= at < series.size and not series[at].is_nan() }
+}
+
+// At least half of the last `lead_up` readings are missing.
+pub spec fn has_recent_gaps(values: [F64], lead_up: Int) -> Bool {
+  recent = values[max(values.size - max(lead_up, 0), 0)..]
+  2 * recent.count(reading => not reading.is_nan()) <= recent.size
+}
+
+pub spec fn first_with_gaps(context: [Channel], lead_up: Int) -> Channel? {
+  index = try context.find_where(
+    channel => channel.weight > 0.0 and has_recent_gaps(channel.values, lead_up)
+  )
+  context[index]
+}
