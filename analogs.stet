@@ -58,6 +58,13 @@ pub fn forecast(
     }
   }
 
+  claim if succeeds {
+    options.offer(result.settings, horizon, not context.is_empty())
+      and every trial in result.record.trials {
+        options.offer(trial.settings, horizon, not context.is_empty())
+      }
+  }
+
   // It declines just when it has to, and otherwise relies on the nearest episodes.
   claim if succeeds {
     grounds.justify(result.outcome, History { series, context }, horizon, result.settings)

@@ -27,19 +27,27 @@ pub data Plan { horizon: Count, backtests: Count, choices: List<Settings> }
 
 pub fn Plan.new(horizon: Count, options: Options, has_context: Bool) -> Plan {
   claim result.horizon == horizon and result.backtests == options.backtests
-  claim every settings in result.choices { settings.max_distance == options.max_distance }
+  claim every settings in result.choices { options.offer(settings, horizon, has_context) }
+  claim every settings: Settings {
+    if options.offer(settings, horizon, has_context) { result.choices.has(settings) }
+  }
 
   lead_ups = if options.lead_ups.is_empty() { default_lead_ups(horizon) } else { options.lead_ups }
   context_weights: List<Weight> = if has_context { options.context_weights } else { [0.0] }
-  max_distance = options.max_distance
+  choices = lead_ups.flat_map(lead_up => {
+    context_weights.flat_map(context_weight => choices_with(lead_up, context_weight, options))
+  })
 
-  var choices = List<Settings>()
-  for lead_up in lead_ups {
-    for context_weight in context_weights {
-      for max_episodes in options.max_episodes {
-        for level in options.levels {
-          choices.push(Settings { lead_up, max_episodes, level, context_weight, max_distance })
-        }
+  prove every settings: Settings {
+    if options.offer(settings, horizon, has_context) {
+      lead_ups.has(settings.lead_up) and context_weights.has(settings.context_weight)
+    }
+  }
+
+  prove every settings: Settings {
+    every lead_up in lead_ups {
+      every weight in context_weights {
+        if choices_with(lead_up, weight, options).has(settings) { choices.has(settings) }
       }
     }
   }
@@ -47,8 +55,47 @@ pub fn Plan.new(horizon: Count, options: Options, has_context: Bool) -> Plan {
   Plan { horizon, backtests: options.backtests, choices }
 }
 
+fn choices_with(lead_up: LeadUp, context_weight: Weight, options: Options) -> List<Settings> {
+  claim every settings: Settings {
+    result.has(settings)
+      == (settings.lead_up == lead_up
+        and settings.context_weight == context_weight
+        and options.max_episodes.has(settings.max_episodes)
+        and options.levels.has(settings.level)
+        and settings.max_distance == options.max_distance)
+  }
+
+  max_distance = options.max_distance
+  options.max_episodes.flat_map(max_episodes => {
+    options.levels.map(level => Settings {
+      lead_up,
+      max_episodes,
+      level,
+      context_weight,
+      max_distance,
+    })
+  })
+}
+
+// Whether these settings are one of the combinations that the options ask for.
+pub spec fn Options.offer(self, settings: Settings, horizon: Int, has_context: Bool) -> Bool {
+  Settings { lead_up, max_episodes, level, context_weight, max_distance } = settings
+  (if @lead_ups.is_empty() { is_default(lead_up, horizon) } else { @lead_ups.has(lead_up) })
+    and @max_episodes.has(max_episodes)
+    and @levels.has(level)
+    and (if has_context { @context_weights.has(context_weight) } else { context_weight == 0.0 })
+    and max_distance == @max_distance
+}
+
+spec fn is_default(lead_up: Int, horizon: Int) -> Bool {
+  base = max(horizon, 8)
+  lead_up == base / 2 or lead_up == base or lead_up == 2 * base or lead_up == 4 * base
+}
+
 // Any that are longer than a list can be are left out.
 fn default_lead_ups(horizon: Count) -> List<LeadUp> {
+  claim every lead_up: LeadUp { result.has(lead_up) == is_default(lead_up, horizon) }
+
   base = max(horizon, shortest_base)
   [base / 2, base, 2 * base, 4 * base].filter_map(length => LeadUp.of(length))
 }
@@ -122,7 +169,9 @@ pub spec fn are_rounds(results: [Round], history: History, plan: Plan, limit: In
 // Returns the choice that gained most, or the first of those that tie. It has to have answered at
 // least half as often as any other, or on a hard series one could win just by declining.
 pub fn best(plan: Plan, results: [Round]) -> Settings {
-  claim any settings in plan.choices { identical(settings, result) }
+  claim any winner in 0..plan.choices.size {
+    identical(plan.choices[winner], result) and wins(winner, plan.choices.size, results)
+  }
 
   totals = List.filled_by(plan.choices.size, choice => total_of(choice, results))
   most_answers = totals.map(total => total.answers).max() else panic("a plan has no choices")
@@ -134,6 +183,34 @@ pub fn best(plan: Plan, results: [Round]) -> Settings {
 data Total { answers: Int, gain: F64 }
 
 fn total_of(choice: Int, results: [Round]) -> Total {
+  claim result.answers == gains_by(choice, results).size
+  claim identical(result.gain, gains_by(choice, results).sum())
+
   gains = results.filter_map(round => round.gains[choice])
   Total { answers: gains.size, gain: gains.sum() }
+}
+
+// Of the choices that answered often enough, it gained the most, and more than any before it.
+// The limit on readings should keep every total a number, but that's beyond the prover.
+pub spec fn wins(winner: Int, choices: Int, results: [Round]) -> Bool {
+  if any choice in 0..choices { gains_by(choice, results).sum().is_nan() } { return true }
+  most = gains_by(winner, results).sum()
+  answers_enough(winner, choices, results) and every other in 0..choices {
+    gain = gains_by(other, results).sum()
+    if answers_enough(other, choices, results) { gain < most or (gain == most and other >= winner) }
+  }
+}
+
+spec fn answers_enough(choice: Int, choices: Int, results: [Round]) -> Bool {
+  every other in 0..choices {
+    2 * gains_by(choice, results).size >= gains_by(other, results).size
+  }
+}
+
+spec fn gains_by(choice: Int, results: [Round]) -> [F64] {
+  results.filter_map(round => if 0 <= choice < round.gains.size {
+    round.gains[choice]
+  } else {
+    none
+  })
 }
