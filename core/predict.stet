@@ -41,6 +41,39 @@ pub fn outcome(history: History, horizon: Count, settings: Settings) -> Outcome 
   :forecast(forecast)
 }
 
+// Returns the `outcome` of each choice, and shares the work among neighbors that are alike.
+pub fn outcomes(history: History, horizon: Count, choices: [Settings]) -> List<Outcome> {
+  var all = List<Outcome>()
+  for group in choices.chunks_by(settings => settings.lead_up) {
+    found = Search.new(history, horizon, group[0].lead_up) catch refusal {
+      all.grow_by(group.size, :declined(refusal))
+      continue
+    }
+
+    for alike in group.chunks_by(settings => (settings.context_weight, settings.max_distance)) {
+      all.append(outcomes_from(found, history.series, horizon, alike))
+    }
+  }
+
+  all
+}
+
+// These choices differ only in `max_episodes` and `level`. Episodes are picked nearest first, so
+// one list serves them all, and each takes as many from its front as it allows.
+fn outcomes_from(found: Search, series: [F64], horizon: Count, alike: [Settings]) -> List<Outcome> {
+  widest = alike.max_by(settings => settings.max_episodes) else panic("a group has no choices")
+  nearest = found.nearest(
+    widest.context_weight, widest.max_episodes, widest.max_distance,
+  ) catch refusal {
+    return List.filled(alike.size, Outcome.declined(refusal))
+  }
+
+  alike.map(settings => {
+    chosen = nearest.first_items(settings.max_episodes)
+    Outcome.forecast(blend.of(series, chosen, settings.lead_up, horizon, settings.level))
+  })
+}
+
 proof fn episodes_stand_for_picks(
   picks: [Candidate],
   episodes: [Episode],

@@ -4,7 +4,7 @@ import ./accuracy
 import ./blend { Level }
 import ./history { History, Weight }
 import ./predict { Distance, Settings }
-import ./search { Count, LeadUp, Search }
+import ./search { Count, LeadUp }
 
 // A short horizon still needs lead-ups that are long enough to have a recognizable shape.
 const shortest_base = 8
@@ -111,40 +111,26 @@ pub data Round { gains: List<F64?> }
 
 // Holds back the last horizon of a history, and forecasts it from the rest with each choice.
 pub fn last_round(history: History, plan: Plan) -> Round {
-  at = history.series.size - plan.horizon
-  past = history.before(at)
+  require plan.horizon <= history.series.size
 
-  var gains = List<F64?>()
-  for group in plan.choices.chunks_by(settings => settings.lead_up) {
-    search = Search.new(past, plan.horizon, group[0].lead_up) catch _ {
-      gains.grow_by(group.size, none)
-      continue
-    }
+  spec cut = history.series.size - plan.horizon
+  spec made = predict.outcomes(history.before(cut), plan.horizon, plan.choices)
 
-    for alike in group.chunks_by(settings => settings.context_weight) {
-      gains.append(gains_of(alike, search, history.series, plan.horizon))
+  // The held-back readings only judge the forecasts, and play no part in making them.
+  claim result.gains.size == made.size and every choice, gain in result.gains {
+    if accuracy.of(made[choice], history.series, cut) is some(errors) {
+      gain is some(saved) and identical(saved, errors.last_value - errors.forecast)
+    } else {
+      gain is none
     }
   }
+
+  at = history.series.size - plan.horizon
+  gains = predict.outcomes(history.before(at), plan.horizon, plan.choices).map(outcome => {
+    accuracy.of(outcome, history.series, at).map(errors => errors.last_value - errors.forecast)
+  })
 
   Round { gains }
-}
-
-// These choices differ only in `max_episodes` and `level`. Episodes are picked nearest first, so
-// one list serves them all, and each takes as many from its front as it allows.
-fn gains_of(alike: [Settings], search: Search, series: [F64], horizon: Count) -> List<F64?> {
-  at = series.size - horizon
-  widest = alike.max_by(settings => settings.max_episodes) else panic("a group has no choices")
-  nearest = search.nearest(
-    widest.context_weight, widest.max_episodes, widest.max_distance,
-  ) catch _ {
-    return List.filled(alike.size, none)
-  }
-
-  alike.map(settings => {
-    chosen = nearest.first_items(settings.max_episodes)
-    forecast = blend.of(series[..at], chosen, settings.lead_up, horizon, settings.level)
-    accuracy.of(:forecast(forecast), series, at).map(errors => errors.last_value - errors.forecast)
-  })
 }
 
 // Returns up to `limit` rounds, latest first.
