@@ -52,6 +52,9 @@ test "matching context doesn't make a strange shape look close" {
 }
 
 test "a refusal reads as a sentence, even at an infinite distance" {
+  expect "{Refusal.too_little_history(9)}" == "at least 9 readings are needed"
+  expect "{Refusal.no_complete_episode}" == "every past episode has readings missing"
+  expect "{Refusal.recent_gaps(none)}" == "too many recent readings are missing"
   expect "{Refusal.recent_gaps("wind")}" == "too many recent readings of wind are missing"
   expect "{Refusal.nothing_close(0.56789)}".ends_with("at distance 0.568)")
   expect "{Refusal.nothing_close(F64.infinity())}".ends_with("at distance {F64.infinity()})")

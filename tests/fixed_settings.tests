@@ -54,3 +54,8 @@ expect analogs.forecast_with([F64.infinity()], 1, Settings { lead_up: 2 }) fails
   none,
   0,
 )
+
+expect analogs.Channel { name: "wind", values: [] }.weight == 1.0
+
+expect Settings { lead_up: 2 }
+  == Settings { lead_up: 2, max_episodes: 5, level: :mean, context_weight: 1.0, max_distance: 0.5 }

@@ -56,6 +56,9 @@ fn check_report(series: [F64], wind: [F64], horizon: Horizon) {
   for trial in report.record.trials {
     check_outcome(trial.outcome, series[..trial.at], horizon, trial.settings)
     expect (trial.errors is none) == (trial.outcome is :declined(_))
+    if trial.errors is some(both) {
+      expect both.forecast.is_finite() and both.last_value.is_finite()
+    }
   }
 }
 
@@ -84,4 +87,11 @@ test "rewriting the future changes no earlier trial" (seed: u32, cut: Length, ho
     if trial.at > cut { continue }
     expect trial.settings == others[index].settings and trial.outcome == others[index].outcome
   }
+}
+
+test "long sums of the largest readings don't overflow" {
+  series = List.filled_by(6000, at => if at % 2 == 0 { 1e290 } else { -1e290 })
+  report = analogs.forecast(series, 501, options: Options { lead_ups: [500], backtests: 3 })
+  expect report.outcome is :forecast(forecast) and forecast.values == series[..501]
+  expect report.record.mean_error() == 0.0 and report.record.skill() == 1.0
 }
