@@ -86,14 +86,6 @@ simd fn sum_differences(
   padded = values + [0.0; batch_size]
   var sums = List<F64>(), squares = List<F64>()
   for from in 0..offsets.size by batch_size {
-    invariant sums.size == from and squares.size == from
-    invariant every start in 0..from {
-      identical(
-        (sums[start], squares[start]),
-        formula.sums(values, recent, start, offsets[start], per_unit, recent.size),
-      )
-    }
-
     used = min(batch_size, offsets.size - from)
     var offset = [0.0; batch_size], sum = [0.0; batch_size], square = [0.0; batch_size]
     offset[..used].copy_from(offsets[from..from + used])

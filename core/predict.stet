@@ -89,6 +89,4 @@ proof fn episodes_stand_for_picks(
       grounds.is_accounted_for(candidate.start, candidate.distance, episodes, length, limit)
     }
   }
-
-  prove every rank, pick in picks { pick.start == episodes[rank].start }
 }

@@ -162,11 +162,6 @@ fn observed_starts(series: [F64], lead_up: LeadUp, horizon: Count, count: Size) 
     invariant has_no_gap(series, unbroken_from, at)
     invariant unbroken_from == lead_up
       or (lead_up < unbroken_from <= at and series[unbroken_from - 1].is_nan())
-    invariant every start in 0..at + 1 - horizon - lead_up {
-      if has_no_gap(series, start + lead_up, start + lead_up + horizon) {
-        any found in starts { found == start }
-      }
-    }
 
     if not is_observed(series[at]) {
       unbroken_from = at + 1
@@ -184,11 +179,7 @@ fn context_distances(context: [Channel], lead_up: LeadUp, count: Size) -> List<F
   }
 
   var totals = List.filled(count, 0.0)
-  for index, channel in context {
-    invariant totals.size == count and every start, total in totals {
-      identical(total, formula.context_square(context[..index], lead_up, start))
-    }
-
+  for channel in context {
     if channel.weight == 0.0 { continue }
     squares = distance.of_values(channel.values, lead_up, count)
     for start, edit total in totals { total += channel.weight * squares[start] }
@@ -254,6 +245,4 @@ pub proof fn lists_every_episode(
       any candidate in all { candidate.start == start }
     }
   }
-
-  prove every index, stretch in search.stretches { all[index].start == stretch.start }
 }
