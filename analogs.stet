@@ -58,6 +58,16 @@ pub fn forecast(
     }
   }
 
+  // The settings are among those asked for, and won the backtests against all the others.
+  claim if succeeds {
+    backtest.says_now(
+      History { series, context },
+      Plan.new(horizon, options, not context.is_empty()),
+      result.settings,
+      result.outcome,
+    )
+  }
+
   claim if succeeds {
     options.offer(result.settings, horizon, not context.is_empty())
       and every trial in result.record.trials {
