@@ -64,14 +64,24 @@ The default limit leaves room for noisy data. If your trials' episodes are usual
 Time grows with readings × horizon × backtests. In bench/main.stet, a day ahead takes 0.04 s from a year of hourly readings, and 1.6 s from a year of five-minute ones. 24 steps from a million readings take 6 s. A context channel doubles these.
 
 ## What's proved
-For every call that returns:
-- A trial in the record has just the settings and outcome that you'd get by cutting the series and its channels off at that point and calling `forecast`. So no later reading affects it (proved.stet).
-- In every forecast and trial, the episodes don't overlap each other or the recent lead-up, and each has a whole horizon of observed readings as its continuation.
-- A forecast has at least one episode, and none whose reported distance is over `max_distance`.
-- A call fails only for the invalid input above, and always does for that.
+For every call that returns, in its outcome and in each trial of its record:
+- **No hindsight.** A trial has just the settings and outcome that you'd get by cutting the series and its channels off at that point and calling `forecast` (proved.stet). The backtests that rank the settings make their forecasts without their held-back readings too.
+- **Sound episodes.** They don't overlap each other or the recent lead-up, and each has a whole horizon of observed readings as its continuation. There's at least one, and none is farther than `max_distance` (core/promises.stet).
+- **The nearest episodes.** They're listed nearest first. Any other that's close enough overlaps a better one, or else better ones took every place (core/grounds.stet).
+- **True distances.** Each is just what core/formula.stet gives, in floating point, with every channel that has any weight. The proof takes the usual deviations, which distances are divided by, from the code.
+- **No needless refusal.** With the settings that it reports, a call declines only if the history is too short, too many recent readings are missing, or no episode is close enough. It gives the first of those that applies, with the true count of readings needed, channel or nearest distance.
+- **The range.** `low` and `high` are the lowest and highest of the shifted episodes. Each value lies between them, and is the episodes' weighted sum, moved into that range if it fell outside. This takes the shifts and weights as they're shown.
+- **A fair record.** It has a trial at every forecast point, up to `backtests`, whether it declined or not. A trial's two errors are those of its forecast and of the last observed value, on the same observed readings. The record's counts, mean errors and skill follow from its trials.
+- **The best settings.** The choices are just the combinations of the options. Of those that answered often enough, the one that saved the most error wins, provided that no total overflows into a NaN.
+- **Invalid input.** A call fails only for the invalid input above, and always does for that.
+
+That a blend doesn't overflow into a NaN is checked on every call, which would panic if it did. The limit on readings is there to prevent that.
 
 These are only tested:
-- The distances themselves, that the nearest episodes are chosen, and that the package doesn't decline needlessly. All three are compared with a plain model.
-- The shifts, the blend and its range, and the record's error figures.
-- That the backtests which rank the settings hide their own held-back readings, and that the best settings win.
+- The usual deviations, and each episode's shift and weight.
+- That rounding doesn't spoil a distance, and that the formula gives no distance just where a lead-up lacks a reading. `:no_complete_episode` rests on that.
+- That the backtests, which share work among the choices, give each choice the forecast that it would get alone, and that a tie goes to the options that are listed first.
+- That no total of errors overflows.
 - That valid input causes no panic. A horizon or an option outside its type's range does panic, so check one from outside with `Count.of(n)` or the like.
+
+The tests compare whole outcomes and reports with two plain models, tests/plain.stet and tests/plain_backtests.stet. Generated calls have up to three channels, and outcomes are compared on up to 5,000 readings, with lead-ups of up to 600. test/real_size.sh checks the forecast and the record's errors at each of the sizes under Speed, and the choice of settings at the smallest. All of the data is synthetic.
