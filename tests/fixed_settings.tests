@@ -50,6 +50,14 @@ test "a meter that was once stuck at a huge value is no precedent for a spike" {
   expect analogs.forecast_with(series, 5, Settings { lead_up: 10 }) is :declined(:nothing_close(_))
 }
 
+test "an episode at a far-off level is moved right to the present one" {
+  far = each(1e17, 1e20, 9.96921e36, -1e290)
+  series = List.filled(9, far) + List.filled(7, 503.0)
+  forecast = forecast_of(series, 2, Settings { lead_up: 7, level: each(analogs.Level.all) })
+  expect forecast.values == [503.0, 503.0]
+  expect forecast.low == forecast.values and forecast.high == forecast.values
+}
+
 expect analogs.forecast_with([F64.infinity()], 1, Settings { lead_up: 2 }) fails :out_of_range(
   none,
   0,
