@@ -126,6 +126,34 @@ fn episodes_of(series: [F64], wind: [F64]) -> List<(Int, F64)> {
   }
 }
 
+test "an episode's own level plays no part in the forecast" (seed: u64, lead_up: Small) {
+  var rng = random.new(seed)
+  far = rng.normal() * (10.0).powi(rng.between(3, one_of(edit rng, [20, 288])))
+  episode = wave(edit rng, lead_up + 3, 0.0).map(value => far + value)
+  recent = wave(edit rng, lead_up, 0.1).map(value => 500.0 + value)
+
+  // These readings are so near each other that the subtraction is exact.
+  near = episode.map(value => value - episode[0])
+  settings = Settings { lead_up, level: one_of(edit rng, Level.all), max_distance: 1e9 }
+  match plain.outcome(near + recent, 3, settings, []) {
+    :declined(_) => expect analogs.forecast_with(episode + recent, 3, settings) is :declined(_)
+    :forecast(wanted) => {
+      expect analogs.forecast_with(episode + recent, 3, settings) is :forecast(found)
+        and every step, value in found.values { value.is_near(wanted.values[step], 1e-9) }
+    }
+  }
+}
+
+test "nor does a far-off reading that both lead-ups have" (seed: u64, lead_up: Small) {
+  var rng = random.new(seed)
+  var shape = wave(edit rng, lead_up, 0.0)
+  shape[rng.below(lead_up)] = (10.0).powi(rng.between(3, 289))
+  followed = wave(edit rng, 3, 0.0)
+  settings = Settings { lead_up, level: one_of(edit rng, Level.all) }
+  expect analogs.forecast_with(shape + followed + shape, 3, settings) is :forecast(found)
+    and found.values == followed
+}
+
 test "thousands of readings and a lead-up in the hundreds agree too" (seed: u64) {
   set_time_limit(120s)
   var rng = random.new(seed)
