@@ -6,7 +6,7 @@ SPEC.md leaves these open. Each has the answer that the package gives today.
 - **Close enough under which settings?** Those that won the backtests. If they find nothing, the package declines, and doesn't look for other settings that would answer.
 - **What mustn't overlap?** Whole episodes, lead-up and continuation together. They also end before the recent lead-up begins, so the present is never its own precedent.
 - **Can readings be missing?** Yes: "fully observed" suggests so. A NaN marks one.
-- **Is a fill value, such as 1e20, a missing reading?** No, so callers have to turn it into a NaN. Otherwise a meter that was stuck there is a precedent for a quiet present, and its shift and what followed it swamp the forecast.
+- **Is a fill value, such as 1e20, a missing reading?** No, so callers have to turn it into a NaN. Otherwise a meter that was stuck there is a precedent for a quiet present, and the jump when it recovered swamps the forecast.
 - **How is level adjusted for?** By adding a constant, never by a ratio. So a series that can't go below zero may get a forecast that does.
 - **Must context count?** No. By default the backtests may give it a weight of 0, if it does harm.
 

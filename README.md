@@ -50,7 +50,7 @@ Both fail with `InvalidInput` if a channel has the wrong size, or a reading is i
 
 ## What comes back
 `report.outcome` is one of these:
-- `:forecast(forecast)` has `values`, `low` and `high` for each step, and `episodes`, nearest first. Each has its place (`start`, `continues_at`, `end`), `distance`, `weight` and `shift`. The range is that of the shifted episodes, and isn't a confidence interval.
+- `:forecast(forecast)` has `values`, `low` and `high` for each step, and `episodes`, nearest first. Each has its place (`start`, `continues_at`, `end`), `distance`, `weight` and `shift`. A reading is shifted by adding `shift` and then `shift_remainder`, which is what rounding left out. The range is that of the shifted episodes, and isn't a confidence interval.
 - `:declined(reason)` is `:nothing_close(nearest)`, `:too_little_history(needed)`, `:recent_gaps(channel)` or `:no_complete_episode`.
 
 `report.record` replays the whole method, including its choice of settings, at earlier points. It has those `trials`, and sums them up in `answered()`, `declined()`, `wins()`, `losses()`, `mean_error()`, `last_value_error()` and `skill()`. A skill of 1 is perfect, and below 0 you'd have done better to repeat the last value.

@@ -21,6 +21,9 @@ pub data Episode {
   weight: F64,
   // What's added to its readings to bring them to the present level.
   shift: F64,
+  // What rounding left out of `shift`, and is added after it. It only matters if the episode's
+  // level is very far from the present one.
+  shift_remainder: F64 = 0.0,
 }
 
 // For each step ahead, `values` has the blend, and `low` and `high` have the range among the
@@ -58,13 +61,18 @@ fn describe(
 ) -> List<Episode> {
   recent = series.last_items(lead_up)
   total = chosen.sum(closeness)
-  chosen.map(candidate => Episode {
-    start: candidate.start,
-    continues_at: candidate.start + lead_up,
-    end: candidate.start + lead_up + horizon,
-    distance: candidate.distance,
-    weight: closeness(candidate) / total,
-    shift: shift(series[candidate.start..candidate.start + lead_up], recent, level),
+  chosen.map(candidate => {
+    earlier = series[candidate.start..candidate.start + lead_up]
+    (shift, shift_remainder) = gap_in_level(earlier, recent, level)
+    Episode {
+      start: candidate.start,
+      continues_at: candidate.start + lead_up,
+      end: candidate.start + lead_up + horizon,
+      distance: candidate.distance,
+      weight: closeness(candidate) / total,
+      shift,
+      shift_remainder,
+    }
   })
 }
 
@@ -99,7 +107,7 @@ fn blend_step(series: [F64], episodes: [Episode], step: Size) -> Step {
       blended.is_nan() or is_range(low, high, episodes[..rank], series, step)
     }
 
-    value = series[episode.continues_at + step] + episode.shift
+    value = series[episode.continues_at + step] + episode.shift + episode.shift_remainder
     blended += episode.weight * value
     low = min(low, value)
     high = max(high, value)
@@ -114,10 +122,27 @@ fn blend_step(series: [F64], episodes: [Episode], step: Size) -> Step {
 
 fn closeness(candidate: Candidate) -> F64 { 1.0 / (candidate.distance + softening) }
 
-fn shift(earlier: [F64], recent: [F64], level: Level) -> F64 {
-  differences = List.filled_by(recent.size, at => recent[at] - earlier[at]).filter(is_observed)
-  match level {
-    :mean => differences.sum() / F64(differences.size)
-    :last_reading => differences.last() else panic("the lead-ups share no reading")
+// Returns how far the recent lead-up is above the earlier one, and what rounding left out of that.
+fn gap_in_level(earlier: [F64], recent: [F64], level: Level) -> (F64, F64) {
+  differences = List
+    .filled_by(recent.size, at => exact_difference(recent[at], earlier[at]))
+    .filter(((rounded, _)) => is_observed(rounded))
+  gap = level.of(differences.map(((rounded, _)) => rounded))
+  (gap, level.of(differences.map(((rounded, left_out)) => rounded - gap + left_out)))
+}
+
+fn Level.of(self, differences: [F64]) -> F64 {
+  last = differences.last() else panic("the lead-ups share no reading")
+  match self {
+    // A plain sum would round, even if all of the differences were the same.
+    :mean => last + differences.sum(difference => difference - last) / F64(differences.size)
+    :last_reading => last
   }
+}
+
+// Returns `a - b`, and exactly what rounding left out of it. This is Knuth's two-sum.
+fn exact_difference(a: F64, b: F64) -> (F64, F64) {
+  rounded = a - b
+  from_b = a - rounded
+  (rounded, (a - (rounded + from_b)) + (from_b - b))
 }

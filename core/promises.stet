@@ -74,5 +74,6 @@ pub spec fn weighted_sum(episodes: [Episode], series: [F64], step: Int) -> F64 {
 
 spec fn shifted(episode: Episode, series: [F64], step: Int) -> F64 {
   at = episode.continues_at + step
-  if 0 <= at < series.size { series[at] + episode.shift } else { F64.nan() }
+  if not 0 <= at < series.size { return F64.nan() }
+  series[at] + episode.shift + episode.shift_remainder
 }

@@ -149,9 +149,12 @@ test "nor does a far-off reading that both lead-ups have" (seed: u64, lead_up: S
   var shape = wave(edit rng, lead_up, 0.0)
   shape[rng.below(lead_up)] = (10.0).powi(rng.between(3, 289))
   followed = wave(edit rng, 3, 0.0)
+  rise = one_of(edit rng, [0.0, 9.0])
+  series = shape + followed + shape.map(value => value + rise)
   settings = Settings { lead_up, level: one_of(edit rng, Level.all) }
-  expect analogs.forecast_with(shape + followed + shape, 3, settings) is :forecast(found)
-    and found.values == followed
+  :forecast(wanted) = plain.outcome(series, 3, settings, []) else panic("the model declined")
+  expect analogs.forecast_with(series, 3, settings) is :forecast(found)
+    and every step, value in found.values { value.is_near(wanted.values[step], 1e-9) }
 }
 
 test "thousands of readings and a lead-up in the hundreds agree too" (seed: u64) {

@@ -39,8 +39,11 @@ fn check_blend(forecast: Forecast, series: [F64], horizon: Int) {
   Forecast { values, low, high, episodes } = forecast
   expect values.size == horizon and episodes.sum(episode => episode.weight).is_near(1.0, 1e-12)
   for step, value in values {
-    paths =
-      episodes.map(episode => (episode.weight, series[episode.continues_at + step] + episode.shift))
+    paths = episodes.map(episode => {
+      reading = series[episode.continues_at + step]
+      (episode.weight, reading + episode.shift + episode.shift_remainder)
+    })
+
     expect paths.map(path => path.1).min() == low[step]
     expect paths.map(path => path.1).max() == high[step]
     expect value.is_finite() and low[step] <= value <= high[step]
