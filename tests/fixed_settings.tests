@@ -58,6 +58,12 @@ test "an episode at a far-off level is moved right to the present one" {
   expect forecast.low == forecast.values and forecast.high == forecast.values
 }
 
+test "every close episode of a long series can be asked for" {
+  series = List.filled(200_000, 1.0)
+  forecast = forecast_of(series, 1, Settings { lead_up: 2, max_episodes: series.size })
+  expect forecast.episodes.size == 66_666
+}
+
 expect analogs.forecast_with([F64.infinity()], 1, Settings { lead_up: 2 }) fails :out_of_range(
   none,
   0,
