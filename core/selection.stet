@@ -22,33 +22,61 @@ pub fn nearest_apart(
     if candidate.distance <= max_distance { is_accounted_for(candidate, result, length, limit) }
   }
 
-  var open = candidates.filter(candidate => candidate.distance <= max_distance)
+  var open = Heap.of(candidates.filter(candidate => candidate.distance <= max_distance), is_better)
   var chosen = List<Candidate>()
-  for count in 0..limit {
-    invariant chosen.size == count and are_in_order(chosen)
+  var overlapping_starts = Set<Int>()
+  while chosen.size < limit {
+    invariant chosen.size <= limit and are_in_order(chosen) and are_separate(chosen, length)
+    invariant is_heap(open.items(), is_better)
+    invariant every pick in open.items() { pick.distance <= max_distance and candidates.has(pick) }
+    invariant every pick in chosen { pick.distance <= max_distance and candidates.has(pick) }
+    invariant every pick in chosen {
+      every other in open.items() { precedes(pick, other) }
+    }
+
     invariant every candidate in candidates {
       if candidate.distance <= max_distance {
-        open.has(candidate) or is_covered(candidate, chosen, length)
+        open.items().has(candidate) or is_covered(candidate, chosen, length)
       }
     }
 
-    invariant every pick in open { pick.distance <= max_distance and candidates.has(pick) }
-    invariant every pick in chosen {
-      every other in open {
-        are_apart(pick.start, other.start, length) and precedes(pick, other)
-      }
+    invariant every start: Int {
+      overlapping_starts.has(start) == any pick in chosen { -length < pick.start - start < length }
     }
 
-    at = open.find_min_by(candidate => (candidate.distance, -candidate.start)) else break
-    nearest = open[at]
-    open.retain(other => are_apart(nearest.start, other.start, length))
+    decreases open.size
+
+    spec before = open.items()
+    prove is_strict_weak_order(before, is_better)
+    nearest = open.pop(is_better) else break
+    proof permutation_has_same_items(open.items() + [nearest], before)
+    prove every other in before { other == nearest or open.items().has(other) }
+    prove every other in open.items() { precedes(nearest, other) }
+    if overlapping_starts.has(nearest.start) { continue }
+    add_range(edit overlapping_starts, nearest.start - length + 1, nearest.start + length)
     chosen.push(nearest)
   }
 
   chosen
 }
 
-fn are_apart(a: Size, b: Size, length: Int) -> Bool { (a - b).abs() >= length }
+fn add_range(edit numbers: Set<Int>, from: Int, to: Int) {
+  claim every number: Int {
+    numbers.has(number) == ((old numbers).has(number) or from <= number < to)
+  }
+
+  for next in from..to {
+    invariant every number: Int {
+      numbers.has(number) == ((old numbers).has(number) or from <= number < next)
+    }
+
+    numbers.add(next)
+  }
+}
+
+fn is_better(a: Candidate, b: Candidate) -> Bool {
+  a.distance < b.distance or (a.distance == b.distance and a.start > b.start)
+}
 
 pub spec fn are_separate(picks: [Candidate], length: Int) -> Bool {
   every i, a in picks {
