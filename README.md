@@ -72,15 +72,15 @@ For every call that returns, in its outcome and in each trial of its record:
 - **No needless refusal.** With the settings that it reports, a call declines only if the history is too short, too many recent readings are missing, or no episode is close enough. It gives the first of those that applies, with the true count of readings needed, channel or nearest distance.
 - **The range.** `low` and `high` are the lowest and highest of the shifted episodes. Each value lies between them, and is the episodes' weighted sum, moved into that range if it fell outside. This takes the shifts and weights as they're shown.
 - **A fair record.** It has a trial at every forecast point, up to `backtests`, whether it declined or not. A trial's two errors are those of its forecast and of the last observed value, on the same observed readings. The record's counts, mean errors and skill follow from its trials.
-- **The best settings.** The choices are just the combinations of the options. Of those that answered often enough, the one that saved the most error wins, provided that no total overflows into a NaN.
+- **The best settings.** The choices are just the combinations of the options. Of those that answered often enough, the one that saved the most error wins, provided that no total overflows into a NaN. The backtests share work among the choices, but each one's outcome keeps the rules above on episodes, distances, refusals and the range.
 - **Invalid input.** A call fails only for the invalid input above, and always does for that.
 
 That a blend doesn't overflow into a NaN is checked on every call, which would panic if it did. The limit on readings is there to prevent that.
 
 These are only tested:
-- The usual deviations, and each episode's shift and weight.
+- The usual deviations, and each episode's shift and weight, in the backtests too.
 - That rounding doesn't spoil a distance, and that the formula gives no distance just where a lead-up lacks a reading. `:no_complete_episode` rests on that.
-- That the backtests, which share work among the choices, give each choice the forecast that it would get alone, and that a tie goes to the options that are listed first.
+- That a tie between settings goes to the options that are listed first.
 - That no total of errors overflows.
 - That valid input causes no panic. A horizon or an option outside its type's range does panic, so check one from outside with `Count.of(n)` or the like.
 

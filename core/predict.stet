@@ -43,16 +43,40 @@ pub fn outcome(history: History, horizon: Count, settings: Settings) -> Outcome 
 
 // Returns the `outcome` of each choice, and shares the work among neighbors that are alike.
 pub fn outcomes(history: History, horizon: Count, choices: [Settings]) -> List<Outcome> {
-  var all = List<Outcome>()
-  for group in choices.chunks_by(settings => settings.lead_up) {
-    found = Search.new(history, horizon, group[0].lead_up) catch refusal {
-      all.grow_by(group.size, :declined(refusal))
-      continue
-    }
+  claim are_sound(result, history, horizon, choices)
 
-    for alike in group.chunks_by(settings => (settings.context_weight, settings.max_distance)) {
-      all.append(outcomes_from(found, history.series, horizon, alike))
-    }
+  var all = List<Outcome>()
+  groups = choices.chunks_by(settings => settings.lead_up)
+  for done, group in groups {
+    invariant all.size <= choices.size and are_sound(all, history, horizon, choices[..all.size])
+    invariant identical(groups[done..], choices[all.size..].chunks_by(settings => settings.lead_up))
+
+    all.append(outcomes_with_lead_up(history, horizon, group))
+  }
+
+  all
+}
+
+// These choices have the same lead-up, so one search serves them all.
+fn outcomes_with_lead_up(history: History, horizon: Count, group: [Settings]) -> List<Outcome> {
+  proved require group.size > 0 and every settings in group { settings.lead_up == group[0].lead_up }
+
+  claim are_sound(result, history, horizon, group)
+
+  found = Search.new(history, horizon, group[0].lead_up) catch refusal {
+    return List.filled(group.size, Outcome.declined(refusal))
+  }
+
+  var all = List<Outcome>()
+  parts = group.chunks_by(settings => (settings.context_weight, settings.max_distance))
+  for done, alike in parts {
+    invariant all.size <= group.size and are_sound(all, history, horizon, group[..all.size])
+    invariant identical(
+      parts[done..],
+      group[all.size..].chunks_by(settings => (settings.context_weight, settings.max_distance)),
+    )
+
+    all.append(outcomes_from(found, history, horizon, alike))
   }
 
   all
@@ -60,8 +84,26 @@ pub fn outcomes(history: History, horizon: Count, choices: [Settings]) -> List<O
 
 // These choices differ only in `max_episodes` and `level`. Episodes are picked nearest first, so
 // one list serves them all, and each takes as many from its front as it allows.
-fn outcomes_from(found: Search, series: [F64], horizon: Count, alike: [Settings]) -> List<Outcome> {
+fn outcomes_from(
+  found: Search,
+  history: History,
+  horizon: Count,
+  alike: [Settings],
+) -> List<Outcome> {
+  proved require alike.size > 0 and every settings in alike {
+    settings.lead_up == alike[0].lead_up
+      and settings.context_weight == alike[0].context_weight
+      and settings.max_distance == alike[0].max_distance
+  }
+
+  proved require found.is_of(history, alike[0].lead_up, horizon)
+  proved require history.series.size >= 2 * alike[0].lead_up + horizon
+    and not grounds.has_recent_gaps(history.series, alike[0].lead_up)
+
+  claim are_sound(result, history, horizon, alike)
+
   widest = alike.max_by(settings => settings.max_episodes) else panic("a group has no choices")
+  proof search.lists_every_episode(found, history, widest.lead_up, horizon, widest.context_weight)
   nearest = found.nearest(
     widest.context_weight, widest.max_episodes, widest.max_distance,
   ) catch refusal {
@@ -70,8 +112,31 @@ fn outcomes_from(found: Search, series: [F64], horizon: Count, alike: [Settings]
 
   alike.map(settings => {
     chosen = nearest.first_items(settings.max_episodes)
-    Outcome.forecast(blend.of(series, chosen, settings.lead_up, horizon, settings.level))
+    forecast = blend.of(history.series, chosen, settings.lead_up, horizon, settings.level)
+    proof selection.fewer_picks(
+      nearest,
+      settings.lead_up + horizon,
+      widest.max_episodes,
+      settings.max_episodes,
+    )
+    proof episodes_stand_for_picks(
+      chosen,
+      forecast.episodes,
+      settings.lead_up + horizon,
+      settings.max_episodes,
+    )
+    prove promises.are_kept(:forecast(forecast), history.series, horizon, settings)
+    prove grounds.justify(:forecast(forecast), history, horizon, settings)
+    Outcome.forecast(forecast)
   })
+}
+
+// Each outcome keeps the same rules as one that's made alone.
+pub spec fn are_sound(all: [Outcome], history: History, horizon: Int, choices: [Settings]) -> Bool {
+  all.size == choices.size and every index, settings in choices {
+    promises.are_kept(all[index], history.series, horizon, settings)
+      and grounds.justify(all[index], history, horizon, settings)
+  }
 }
 
 proof fn episodes_stand_for_picks(

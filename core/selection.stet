@@ -113,3 +113,14 @@ spec fn is_covered(candidate: Candidate, picks: [Candidate], length: Int) -> Boo
     precedes(pick, candidate) and -length < pick.start - candidate.start < length
   }
 }
+
+// The front of a list of picks accounts for just as much, under a lower limit.
+pub proof fn fewer_picks(picks: [Candidate], length: Int, limit: Int, lower: Size) {
+  require are_in_order(picks), picks.size <= limit, lower <= limit
+
+  claim every candidate: Candidate {
+    if is_accounted_for(candidate, picks, length, limit) {
+      is_accounted_for(candidate, picks.first_items(lower), length, lower)
+    }
+  }
+}
