@@ -82,3 +82,10 @@ test "a short history or a vast horizon is declined" {
   expect report.outcome is :declined(:too_little_history(_))
   expect report.record.declined() == report.record.trials.size
 }
+
+test "a lead-up that's too long for the history doesn't stand in the way of a shorter one" {
+  options = Options { lead_ups: [100, 4] }
+  expect analogs.forecast(List.filled(9, 1.0), 1, options: options).outcome is :forecast(_)
+  expect analogs.forecast(List.filled(8, 1.0), 1, options: options).outcome
+    == :declined(:too_little_history(9))
+}
