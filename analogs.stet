@@ -88,6 +88,18 @@ pub fn forecast(
       }
   }
 
+  // It never asks for more history than some other combination of the options would need.
+  claim if succeeds {
+    every other: Settings {
+      if options.offer(other, horizon, not context.is_empty()) {
+        grounds.asks_no_more(result.outcome, horizon, other)
+          and every trial in result.record.trials {
+            grounds.asks_no_more(trial.outcome, horizon, other)
+          }
+      }
+    }
+  }
+
   // No forecast point is left out of the record, however it went.
   claim if succeeds {
     result.record.trials.size == min(options.backtests, max(series.size - 1, 0) / horizon)

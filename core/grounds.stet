@@ -40,6 +40,12 @@ pub spec fn justify(outcome: Outcome, history: History, horizon: Int, settings: 
   }
 }
 
+// If it asks for more history, these other settings would need at least as much.
+pub spec fn asks_no_more(outcome: Outcome, horizon: Int, other: Settings) -> Bool {
+  :declined(:too_little_history(needed)) = outcome else return true
+  needed <= 2 * other.lead_up + horizon
+}
+
 // They're listed nearest first, with their true distances. Any other episode that's close enough
 // overlaps a better one, or else better ones took every place.
 spec fn are_nearest(
