@@ -22,7 +22,7 @@ SPEC.md leaves these open. Each has the answer that the package gives today.
 - More than half of the recent lead-up has to be observed, in the series and in each channel that has any weight. An episode's lead-up needs a reading wherever the recent one has one.
 - Episodes are picked nearest first, and the later wins a tie. One is enough, and then the range has no width.
 - An episode's weight is in proportion to 1 / (distance + 0.05).
-- The settings that saved the most absolute error against the last value win, and a refusal saves none. They must have answered at least half as many backtests as any others. A tie goes to those listed first.
+- The settings that saved the most absolute error against the last value win, and a refusal saves none. They must have answered at least half as many backtests as any others. A tie goes to those listed first, among those that the history is long enough for. If it's too short for all, the shortest lead-up is reported.
 - Without channels, the reported context weight is 0.
 - "The last value" is the last one observed. Missing readings count in neither side's error.
 - A trial that had too little history counts as declined.

@@ -69,10 +69,10 @@ For every call that returns, in its outcome and in each trial of its record:
 - **Sound episodes.** They don't overlap each other or the recent lead-up, and each has a whole horizon of observed readings as its continuation. There's at least one, and none is farther than `max_distance` (core/promises.stet).
 - **The nearest episodes.** They're listed nearest first. Any other that's close enough overlaps a better one, or else better ones took every place (core/grounds.stet).
 - **True distances.** Each is just what core/formula.stet gives, in floating point, with every channel that has any weight. The proof takes the usual deviations, which distances are divided by, from the code.
-- **No needless refusal.** With the settings that it reports, a call declines only if the history is too short, too many recent readings are missing, or no episode is close enough. It gives the first of those that applies, with the true count of readings needed, channel or nearest distance.
+- **No needless refusal.** With the settings that it reports, a call declines only if the history is too short, too many recent readings are missing, or no episode is close enough. It gives the first of those that applies, with the true count of readings needed, channel or nearest distance. It asks for more history only if every combination of the options needs that much.
 - **The range.** `low` and `high` are the lowest and highest of the shifted episodes. Each value lies between them, and is the episodes' weighted sum, moved into that range if it fell outside. This takes the shifts and weights as they're shown.
 - **A fair record.** It has a trial at every forecast point, up to `backtests`, whether it declined or not. A trial's two errors are those of its forecast and of the last observed value, on the same observed readings. The record's counts, mean errors and skill follow from its trials.
-- **The best settings.** The choices are just the combinations of the options. Of those that answered often enough, the one that saved the most error wins, provided that no total overflows into a NaN. The backtests share work among the choices, but each one's outcome keeps the rules above on episodes, distances, refusals and the range.
+- **The best settings.** The choices are just the combinations of the options. Of those that the history is long enough for, and that answered often enough, the one that saved the most error wins, provided that no total overflows into a NaN. The backtests share work among the choices, but each one's outcome keeps the rules above on episodes, distances, refusals and the range.
 - **Invalid input.** A call fails only for the invalid input above, and always does for that.
 
 That a blend doesn't overflow into a NaN is checked on every call, which would panic if it did. The limit on readings is there to prevent that.

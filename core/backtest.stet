@@ -23,7 +23,7 @@ pub fn report(history: History, plan: Plan) -> Report {
 
   // The oldest trial needs as many rounds before it as today's forecast does.
   rounds = tuning.rounds(history, plan, 2 * plan.backtests)
-  settings = tuning.best(plan, rounds.first_items(plan.backtests))
+  settings = tuning.best(plan, history.series.size, rounds.first_items(plan.backtests))
   trial_count = plan.points_in(history.series.size, plan.backtests)
   trials = List.filled_by(trial_count, index => trial(history, plan, rounds, index + 1))
   Report {
@@ -44,17 +44,19 @@ fn trial(history: History, plan: Plan, rounds: [Round], back: Int) -> Trial {
 
   at = history.series.size - back * plan.horizon
   proof older_rounds_are_shared(history, plan, rounds, back, at)
-  settings = tuning.best(plan, rounds[back..].first_items(plan.backtests))
+  settings = tuning.best(plan, at, rounds[back..].first_items(plan.backtests))
   outcome = predict.outcome(history.before(at), plan.horizon, settings)
   Trial { at, settings, outcome, errors: accuracy.of(outcome, history.series, at) }
 }
 
 // These are the settings and the outcome that follow from this history alone.
 pub spec fn says_now(history: History, plan: Plan, settings: Settings, outcome: Outcome) -> Bool {
-  identical(outcome, predict.outcome(history, plan.horizon, settings)) and any rounds: [Round] {
-    are_rounds(rounds, history, plan, plan.backtests)
-      and identical(settings, tuning.best(plan, rounds))
-  }
+  tuning.suits(settings, plan, history.series.size)
+    and identical(outcome, predict.outcome(history, plan.horizon, settings))
+    and any rounds: [Round] {
+      are_rounds(rounds, history, plan, plan.backtests)
+        and identical(settings, tuning.best(plan, history.series.size, rounds))
+    }
 }
 
 // A trial says just what a report made at its forecast point does.

@@ -152,45 +152,65 @@ pub spec fn are_rounds(results: [Round], history: History, plan: Plan, limit: In
   }
 }
 
-// Returns the choice that gained most, or the first of those that tie. It has to have answered at
-// least half as often as any other, or on a hard series one could win just by declining.
-pub fn best(plan: Plan, results: [Round]) -> Settings {
+// Of the choices that suit a history of `size` readings, returns the one that gained most, or the
+// first of those that tie. It has to have answered at least half as often as any other, or on a
+// hard series one could win just by declining.
+pub fn best(plan: Plan, size: Size, results: [Round]) -> Settings {
+  claim suits(result, plan, size)
   claim any winner in 0..plan.choices.size {
-    identical(plan.choices[winner], result) and wins(winner, plan.choices.size, results)
+    identical(plan.choices[winner], result) and wins(winner, plan, size, results)
   }
 
-  totals = List.filled_by(plan.choices.size, choice => total_of(choice, results))
-  most_answers = totals.map(total => total.answers).max() else panic("a plan has no choices")
-  winner = totals.find_min_by(total => (2 * total.answers < most_answers, -total.gain))
-    else panic("a plan has no choices")
-  plan.choices[winner]
+  shortest =
+    plan.choices.map(settings => settings.lead_up).min() else panic("a plan has no choices")
+  longest_allowed = max(shortest, (size - plan.horizon) / 2)
+  totals = List
+    .filled_by(plan.choices.size, choice => total_of(choice, results))
+    .filter(total => plan.choices[total.choice].lead_up <= longest_allowed)
+  most_answers = totals.map(total => total.answers).max() else panic("no choice suits")
+  winner = totals.min_by(total => (2 * total.answers < most_answers, -total.gain))
+    else panic("no choice suits")
+  plan.choices[winner.choice]
 }
 
-data Total { answers: Int, gain: F64 }
+// The history is long enough for these settings, or else no other choice needs less.
+pub spec fn suits(settings: Settings, plan: Plan, size: Int) -> Bool {
+  2 * settings.lead_up + plan.horizon <= size
+    or every other in plan.choices { settings.lead_up <= other.lead_up }
+}
+
+data Total { choice: Int, answers: Int, gain: F64 }
 
 fn total_of(choice: Int, results: [Round]) -> Total {
-  claim result.answers == gains_by(choice, results).size
+  claim result.choice == choice and result.answers == gains_by(choice, results).size
   claim identical(result.gain, gains_by(choice, results).sum())
 
   gains = results.filter_map(round => round.gains[choice])
-  Total { answers: gains.size, gain: gains.sum() }
+  Total { choice, answers: gains.size, gain: gains.sum() }
 }
 
-// Of the choices that answered often enough, it gained the most, and more than any before it.
+// Of the choices that are in the running, it gained the most, and more than any before it.
 // The limit on readings should keep every total a number, but that's beyond the prover.
-pub spec fn wins(winner: Int, choices: Int, results: [Round]) -> Bool {
-  if any choice in 0..choices { gains_by(choice, results).sum().is_nan() } { return true }
+pub spec fn wins(winner: Int, plan: Plan, size: Int, results: [Round]) -> Bool {
+  if any choice in 0..plan.choices.size { gains_by(choice, results).sum().is_nan() } { return true }
   most = gains_by(winner, results).sum()
-  answers_enough(winner, choices, results) and every other in 0..choices {
+  is_in_the_running(winner, plan, size, results) and every other in 0..plan.choices.size {
     gain = gains_by(other, results).sum()
-    if answers_enough(other, choices, results) { gain < most or (gain == most and other >= winner) }
+    if is_in_the_running(other, plan, size, results) {
+      gain < most or (gain == most and other >= winner)
+    }
   }
 }
 
-spec fn answers_enough(choice: Int, choices: Int, results: [Round]) -> Bool {
-  every other in 0..choices {
-    2 * gains_by(choice, results).size >= gains_by(other, results).size
-  }
+// It suits the history, and answered at least half as often as any other that does.
+spec fn is_in_the_running(choice: Int, plan: Plan, size: Int, results: [Round]) -> Bool {
+  0 <= choice < plan.choices.size
+    and suits(plan.choices[choice], plan, size)
+    and every other, settings in plan.choices {
+      if suits(settings, plan, size) {
+        2 * gains_by(choice, results).size >= gains_by(other, results).size
+      }
+    }
 }
 
 spec fn gains_by(choice: Int, results: [Round]) -> [F64] {

@@ -7,7 +7,7 @@ fn two_choices() -> Plan {
 }
 
 fn winning_lead_up(gains: [(F64?, F64?)]) -> Int {
-  best(two_choices(), gains.map(((short, long)) => Round { gains: [short, long] })).lead_up
+  best(two_choices(), 200, gains.map(((short, long)) => Round { gains: [short, long] })).lead_up
 }
 
 test "the largest total gain wins, and the first choice wins a tie" {
@@ -26,7 +26,7 @@ test "a longer lead-up wins where a short one is ambiguous" {
   // A rise may be followed by another or by a fall, depending on how many came before it.
   series = List.filled_by(200, at => F64(at % 4))
   plan = two_choices()
-  expect best(plan, rounds(History { series, context: [] }, plan, 30)).lead_up == 4
+  expect best(plan, series.size, rounds(History { series, context: [] }, plan, 30)).lead_up == 4
 }
 
 test "a round's shared work gives each choice the gain that it would get alone" (seed: u64) {

@@ -23,7 +23,7 @@ pub fn best_settings(
   context: [Channel],
   options: Options,
 ) -> Settings {
-  choices = combinations(horizon, options, not context.is_empty())
+  choices = usable(combinations(horizon, options, not context.is_empty()), series.size, horizon)
   answers = choices.map(settings => {
     points(series.size, horizon, options.backtests)
       .filter_map(at => trial(series, horizon, context, settings, at).errors)
@@ -85,6 +85,14 @@ fn combinations(horizon: Int, options: Options, has_context: Bool) -> List<Setti
       Settings { lead_up, max_episodes, level, context_weight, max_distance: options.max_distance }
     }))
   }))
+}
+
+// Those that the history is long enough for, or else those with the shortest lead-up.
+fn usable(choices: [Settings], size: Int, horizon: Int) -> List<Settings> {
+  choices.filter(settings => {
+    2 * settings.lead_up + horizon <= size
+      or choices.all(other => other.lead_up >= settings.lead_up)
+  })
 }
 
 // The forecast points, latest first. Each has a reading before it, and a whole horizon after it.
