@@ -59,3 +59,8 @@ test "a refusal reads as a sentence, even at an infinite distance" {
   expect "{Refusal.nothing_close(0.56789)}".ends_with("at distance 0.568)")
   expect "{Refusal.nothing_close(F64.infinity())}".ends_with("at distance {F64.infinity()})")
 }
+
+test "a refusal doesn't name a distance that would have been close enough" {
+  expect "{Refusal.nothing_close(0.5004)}".ends_with("at distance 0.501)")
+  expect "{Refusal.nothing_close(0.0002)}".ends_with("at distance 0.001)")
+}
