@@ -1,3 +1,5 @@
+import random
+
 const gap = F64.nan()
 
 // Searches with a lead-up of two readings and a horizon of two.
@@ -63,4 +65,16 @@ test "a refusal reads as a sentence, even at an infinite distance" {
 test "a refusal doesn't name a distance that would have been close enough" {
   expect "{Refusal.nothing_close(0.5004)}".ends_with("at distance 0.501)")
   expect "{Refusal.nothing_close(0.0002)}".ends_with("at distance 0.001)")
+}
+
+test "the distance that a refusal names is enough to admit the nearest episode" (seed: u64) {
+  var rng = random.new(seed)
+  power = rng.between(-9, [1, 154][rng.below(2)])
+  thousandths = F64(rng.between(1, 3000)) / 1000.0
+  just_over = F64.from_bits(thousandths.bits() + 1)
+  nearest = [rng.float() * (10.0).powi(power), thousandths, just_over][rng.below(3)]
+
+  text = "{Refusal.nothing_close(nearest)}"
+  named = try (try text.words().last()).trim_suffix(")").to_float()
+  expect named >= nearest and named.is_near(nearest, 0.001 + 1e-12 * max(nearest, 1.0))
 }
