@@ -28,4 +28,5 @@ SPEC.md leaves these open. Each has the answer that the package gives today.
 - A trial that had too little history counts as declined.
 - A poor record doesn't cause a refusal.
 - If several reasons to decline apply, the first of these is given: too little history, recent gaps in the series, and recent gaps in the first channel that has them.
+- A refusal's sentence rounds the nearest distance up, to three places.
 - If a series is usually flat and is flat now, only a flat stretch is close.

@@ -27,9 +27,15 @@ pub Refusal is Shown {
       :recent_gaps(some(channel)) => "too many recent readings of {channel} are missing"
       :no_complete_episode => "every past episode has readings missing"
       :nothing_close(nearest) =>
-        "nothing in the past is close enough (the nearest is at distance {nearest.round_to(3)})"
+        "nothing in the past is close enough (the nearest is at distance {rounded_up(nearest)})"
     }
   }
+}
+
+// To three places. A lower figure could be within the limit that the distance itself is beyond.
+fn rounded_up(how_far: F64) -> F64 {
+  rounded = how_far.round_to(3)
+  if rounded >= how_far { rounded } else { max((rounded + 0.001).round_to(3), how_far) }
 }
 
 // An episode with a fully observed continuation, and the two parts of its squared distance.
