@@ -33,5 +33,7 @@ test "an earlier history cuts the series and every channel" {
 
 expect "{InvalidInput.out_of_range(none, 7)}" == "reading 7 of the series is outside ±1e+290"
 
+expect "{InvalidInput.out_of_range("wind", 7)}" == "reading 7 of channel wind is outside ±1e+290"
+
 expect "{InvalidInput.wrong_size("wind", 3, 2)}"
   == "channel wind has 3 readings, but the series has 2"

@@ -24,7 +24,8 @@ fn check_outcome(outcome: Outcome, series: [F64], horizon: Int, settings: Settin
 
   var is_used = List.filled(series.size - settings.lead_up, false)
   for episode in forecast.episodes {
-    expect episode.distance <= 0.5 and episode.end - episode.continues_at == horizon
+    expect episode.distance <= settings.max_distance
+      and episode.end - episode.continues_at == horizon
     expect series[episode.continues_at..episode.end].all(reading => reading.is_finite())
     for at in episode.start..episode.end {
       expect not is_used[at]
@@ -55,8 +56,10 @@ fn check_blend(forecast: Forecast, series: [F64], horizon: Int) {
 
 fn check_report(series: [F64], wind: [F64], horizon: Horizon) {
   report = report_on(series, wind, horizon)
+  expect report.settings.max_distance == 0.5
   check_outcome(report.outcome, series, horizon, report.settings)
   for trial in report.record.trials {
+    expect trial.settings.max_distance == 0.5
     check_outcome(trial.outcome, series[..trial.at], horizon, trial.settings)
     expect (trial.errors is none) == (trial.outcome is :declined(_))
     if trial.errors is some(both) {
@@ -97,4 +100,31 @@ test "long sums of the largest readings don't overflow" {
   report = analogs.forecast(series, 501, options: Options { lead_ups: [500], backtests: 3 })
   expect report.outcome is :forecast(forecast) and forecast.values == series[..501]
   expect report.record.mean_error() == 0.0 and report.record.skill() == 1.0
+}
+
+test "the most extreme options and weights give sound episodes too" (
+  seed: u32,
+  size: Length,
+  horizon: Horizon,
+) {
+  var rng = random.new(seed)
+  extremes = [0.0, 5e-324, 1e-300, 1.0, 1e290, F64.max_value()]
+  values = [0.0, 5e-324, 1.0, 2.0, 1e150, 1e290, -1e290, F64.nan()]
+  series = List.filled_by(size, _ => values[rng.below(values.size)])
+  wind = List.filled_by(size, _ => values[rng.below(values.size)])
+  channel = Channel { name: "wind", values: wind, weight: extremes[rng.below(extremes.size)] }
+  report = analogs.forecast(series, horizon, [channel], Options {
+    lead_ups: [1 << 56, 2, 3],
+    max_episodes: [1 << 56, 1],
+    context_weights: [extremes[rng.below(extremes.size)]],
+    max_distance: extremes[rng.below(extremes.size)],
+    backtests: [1, 1 << 56][rng.below(2)],
+  })
+
+  check_outcome(report.outcome, series, horizon, report.settings)
+  for trial in report.record.trials {
+    check_outcome(trial.outcome, series[..trial.at], horizon, trial.settings)
+  }
+
+  expect not (report.record.skill() else 0.0).is_nan()
 }
