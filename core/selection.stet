@@ -65,13 +65,7 @@ fn add_range(edit numbers: Set<Int>, from: Int, to: Int) {
     numbers.has(number) == ((old numbers).has(number) or from <= number < to)
   }
 
-  for next in from..to {
-    invariant every number: Int {
-      numbers.has(number) == ((old numbers).has(number) or from <= number < next)
-    }
-
-    numbers.add(next)
-  }
+  for next in from..to { numbers.add(next) }
 }
 
 fn is_better(a: Candidate, b: Candidate) -> Bool {
