@@ -3,10 +3,11 @@
 ## Open questions
 SPEC.md leaves these open. Each has the answer that the package gives today.
 - **What is "close enough"?** A distance of at most `max_distance`, 0.5 by default (README.md defines distance). Backtests never tune it, since they could tune the refusal away. One fixed default is lenient on clean data: in the demo, a sudden drop of 300 MW still passes for a Saturday, and one of 400 MW doesn't.
-- **Close enough under which settings?** Those that won the backtests. If they find nothing, the package declines, and doesn't look for other settings that would answer.
+- **Should a channel value that was never seen before cause a refusal?** Not by itself. A channel that had always been 0 takes its usual deviation from the new value, however large. So an alarm that's been on for half of the lead-up, or less, can still pass as close. The alternative is to treat such a channel like a flat series, and decline on the first holiday too.
+- **Close enough under which settings?** Those that won the backtests. If they find nothing, or need a channel that has gone quiet, the package declines. The alternative is to fall back on the next best settings that answer.
 - **What mustn't overlap?** Whole episodes, lead-up and continuation together. They also end before the recent lead-up begins, so the present is never its own precedent.
 - **Can readings be missing?** Yes: "fully observed" suggests so. A NaN marks one.
-- **Is a fill value, such as 1e20, a missing reading?** No, so callers have to turn it into a NaN. Otherwise a meter that was stuck there is a precedent for a quiet present, and the jump when it recovered swamps the forecast.
+- **Is a fill value, such as 1e20, a missing reading?** No, so callers have to turn it into a NaN. Otherwise a meter that was stuck there is a precedent for a quiet present, and the jump when it recovered swamps the forecast. A meter stuck at 0 does the same on a smaller scale. The alternative is to skip episodes whose lead-ups are exactly flat when the present isn't.
 - **How is level adjusted for?** By adding a constant, never by a ratio. So a series that can't go below zero may get a forecast that does.
 - **Must context count?** No. By default the backtests may give it a weight of 0, if it does harm.
 

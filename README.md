@@ -61,7 +61,7 @@ Two lead-ups' distance is the root mean square of their differences, once their 
 The default limit leaves room for noisy data. If your trials' episodes are usually much nearer than 0.5, lower `max_distance`, and odd days will be declined sooner.
 
 ## Speed
-Time grows with readings × horizon × backtests. In bench/main.stet, a day ahead takes 0.04 s from a year of hourly readings, and 1.6 s from a year of five-minute ones. 24 steps from a million readings take 6 s. A context channel doubles these.
+Time grows with readings × lead-up × backtests, and the default lead-ups grow with the horizon. In bench/main.stet, a day ahead takes 0.04 s from a year of hourly readings, and 1.6 s from a year of five-minute ones. 24 steps from a million readings take 6 s. A context channel doubles these, and asking for thousands of episodes takes a few times as long.
 
 ## What's proved
 For every call that returns, in its outcome and in each trial of its record:
@@ -79,9 +79,10 @@ That a blend doesn't overflow into a NaN is checked on every call, which would p
 
 These are only tested:
 - The usual deviations, and each episode's shift and weight, in the backtests too.
-- That rounding doesn't spoil a distance, and that the formula gives no distance just where a lead-up lacks a reading. `:no_complete_episode` rests on that.
+- That rounding doesn't spoil a distance or a shift, and that the formula gives no distance just where a lead-up lacks a reading. `:no_complete_episode` rests on that.
 - That a tie between settings goes to the options that are listed first.
 - That no total of errors overflows.
+- The wording of refusals and errors, and that time keeps in step with the readings.
 - That valid input causes no panic. A horizon or an option outside its type's range does panic, so check one from outside with `Count.of(n)` or the like.
 
 The tests compare whole outcomes and reports with two plain models, tests/plain.stet and tests/plain_backtests.stet. Generated calls have up to three channels, and outcomes are compared on up to 5,000 readings, with lead-ups of up to 600. test/real_size.sh checks the forecast and the record's errors at each of the sizes under Speed, and the choice of settings at the smallest. All of the data is synthetic.
