@@ -60,6 +60,10 @@ Two lead-ups' distance is the root mean square of their differences, once their 
 
 The default limit leaves room for noisy data. If your trials' episodes are usually much nearer than 0.5, lower `max_distance`, and odd days will be declined sooner.
 
+## Limits
+- **A stuck meter or a fill value counts as observed.** A stretch that's stuck at 0, -9999 or 1e20 can pass as a precedent for a quiet present, and the jump when it recovered then swamps the forecast. Mark such readings as missing, with a NaN, before you call.
+- **A forecast may go below zero,** even if the series can't. Episodes are moved to the present level by adding a constant, never by a ratio.
+
 ## Speed
 Time grows with readings × lead-up × backtests, and the default lead-ups grow with the horizon. In bench/main.stet, a day ahead takes 0.04 s from a year of hourly readings, and 1.6 s from a year of five-minute ones. 24 steps from a million readings take 6 s. A context channel doubles these, and asking for thousands of episodes takes a few times as long.
 
