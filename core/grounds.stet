@@ -4,12 +4,14 @@ import ./blend { Episode }
 import ./formula
 import ./history { Channel, History }
 import ./predict { Outcome, Settings }
+import ./search { Count }
 
 pub spec fn justify(outcome: Outcome, history: History, horizon: Int, settings: Settings) -> Bool {
-  Settings { lead_up, context_weight, max_distance, .. } = settings
+  Settings { lead_up, context_weight, max_distance, cycle, .. } = settings
   series = history.series
-  if series.size < 2 * lead_up + horizon {
-    return outcome is :declined(:too_little_history(needed)) and needed == 2 * lead_up + horizon
+  if series.size < needs(lead_up, horizon, cycle) {
+    return outcome is :declined(:too_little_history(needed))
+      and needed == needs(lead_up, horizon, cycle)
   }
 
   if has_recent_gaps(series, lead_up) { return outcome is :declined(:recent_gaps(none)) }
@@ -22,16 +24,18 @@ pub spec fn justify(outcome: Outcome, history: History, horizon: Int, settings: 
 
     // A distance is a NaN if the lead-up lacks a reading that the recent one has.
     :declined(:no_complete_episode) => every start in 0..series.size {
-      if is_episode(series, lead_up, horizon, start) { distance(history, settings, start).is_nan() }
+      if is_episode(series, lead_up, horizon, cycle, start) {
+        distance(history, settings, start).is_nan()
+      }
     }
 
     :declined(:nothing_close(nearest)) => nearest > max_distance
       and (any start in 0..series.size {
-        is_episode(series, lead_up, horizon, start)
+        is_episode(series, lead_up, horizon, cycle, start)
           and distance(history, settings, start) == nearest
       })
       and every start in 0..series.size {
-        if is_episode(series, lead_up, horizon, start) {
+        if is_episode(series, lead_up, horizon, cycle, start) {
           not distance(history, settings, start) < nearest
         }
       }
@@ -43,7 +47,13 @@ pub spec fn justify(outcome: Outcome, history: History, horizon: Int, settings: 
 // If it asks for more history, these other settings would need at least as much.
 pub spec fn asks_no_more(outcome: Outcome, horizon: Int, other: Settings) -> Bool {
   :declined(:too_little_history(needed)) = outcome else return true
-  needed <= 2 * other.lead_up + horizon
+  needed <= needs(other.lead_up, horizon, other.cycle)
+}
+
+// The lead-up, plus the smallest multiple of the cycle that's at least the lead-up plus the
+// horizon.
+pub spec fn needs(lead_up: Int, horizon: Int, cycle: Count) -> Int {
+  lead_up + (lead_up + horizon).ceil_div(cycle) * cycle
 }
 
 // They're listed nearest first, with their true distances. Any other episode that's close enough
@@ -60,7 +70,7 @@ spec fn are_nearest(
   })
     and every start in 0..history.series.size {
       how_far = distance(history, settings, start)
-      if is_episode(history.series, settings.lead_up, horizon, start)
+      if is_episode(history.series, settings.lead_up, horizon, settings.cycle, start)
           and how_far <= settings.max_distance {
         is_accounted_for(
           start,
@@ -93,9 +103,17 @@ spec fn distance(history: History, settings: Settings, start: Int) -> F64 {
   formula.distance(history, settings.lead_up, settings.context_weight, start)
 }
 
-// It's over before the recent lead-up begins, and its continuation was fully observed.
-pub spec fn is_episode(series: [F64], lead_up: Int, horizon: Int, start: Int) -> Bool {
+// It's over before the recent lead-up begins, and its continuation was fully observed and starts a
+// whole number of cycles before the forecast point.
+pub spec fn is_episode(
+  series: [F64],
+  lead_up: Int,
+  horizon: Int,
+  cycle: Count,
+  start: Int,
+) -> Bool {
   0 <= start <= series.size - 2 * lead_up - horizon
+    and (series.size - (start + lead_up)) % cycle == 0
     and has_no_gap(series, start + lead_up, start + lead_up + horizon)
 }
 

@@ -19,6 +19,9 @@ pub data Settings {
   // How much the context counts beside the series' own shape.
   context_weight: Weight = 1.0,
   max_distance: Distance = default_max_distance,
+  // An episode has to continue a whole number of cycles before the forecast point. It's a count of
+  // readings, such as 168 for a week of hours.
+  cycle: Count = 1,
 }
 
 pub type Outcome = forecast(Forecast) | declined(Refusal)
@@ -27,10 +30,10 @@ pub fn outcome(history: History, horizon: Count, settings: Settings) -> Outcome 
   claim promises.are_kept(result, history.series, horizon, settings)
   claim grounds.justify(result, history, horizon, settings)
 
-  Settings { lead_up, max_episodes, level, context_weight, max_distance } = settings
+  Settings { lead_up, max_episodes, level, context_weight, max_distance, cycle } = settings
   chosen = {
-    found = Search.new(history, horizon, lead_up)
-    proof search.lists_every_episode(found, history, lead_up, horizon, context_weight)
+    found = Search.new(history, horizon, lead_up, cycle)
+    proof search.lists_every_episode(found, history, lead_up, horizon, cycle, context_weight)
     found.nearest(context_weight, max_episodes, max_distance)
   } catch refusal {
     return :declined(refusal)
@@ -46,24 +49,29 @@ pub fn outcomes(history: History, horizon: Count, choices: [Settings]) -> List<O
   claim are_sound(result, history, horizon, choices)
 
   var all = List<Outcome>()
-  groups = choices.chunks_by(settings => settings.lead_up)
+  groups = choices.chunks_by(settings => (settings.lead_up, settings.cycle))
   for done, group in groups {
     invariant all.size <= choices.size and are_sound(all, history, horizon, choices[..all.size])
-    invariant identical(groups[done..], choices[all.size..].chunks_by(settings => settings.lead_up))
+    invariant identical(
+      groups[done..],
+      choices[all.size..].chunks_by(settings => (settings.lead_up, settings.cycle)),
+    )
 
-    all.append(outcomes_with_lead_up(history, horizon, group))
+    all.append(outcomes_of_one_search(history, horizon, group))
   }
 
   all
 }
 
-// These choices have the same lead-up, so one search serves them all.
-fn outcomes_with_lead_up(history: History, horizon: Count, group: [Settings]) -> List<Outcome> {
-  proved require group.size > 0 and every settings in group { settings.lead_up == group[0].lead_up }
+// These choices have the same lead-up and cycle, so one search serves them all.
+fn outcomes_of_one_search(history: History, horizon: Count, group: [Settings]) -> List<Outcome> {
+  proved require group.size > 0 and every settings in group {
+    settings.lead_up == group[0].lead_up and settings.cycle == group[0].cycle
+  }
 
   claim are_sound(result, history, horizon, group)
 
-  found = Search.new(history, horizon, group[0].lead_up) catch refusal {
+  found = Search.new(history, horizon, group[0].lead_up, group[0].cycle) catch refusal {
     return List.filled(group.size, Outcome.declined(refusal))
   }
 
@@ -92,18 +100,21 @@ fn outcomes_from(
 ) -> List<Outcome> {
   proved require alike.size > 0 and every settings in alike {
     settings.lead_up == alike[0].lead_up
+      and settings.cycle == alike[0].cycle
       and settings.context_weight == alike[0].context_weight
       and settings.max_distance == alike[0].max_distance
   }
 
-  proved require found.is_of(history, alike[0].lead_up, horizon)
-  proved require history.series.size >= 2 * alike[0].lead_up + horizon
+  proved require found.is_of(history, alike[0].lead_up, horizon, alike[0].cycle)
+  proved require history.series.size >= grounds.needs(alike[0].lead_up, horizon, alike[0].cycle)
     and not grounds.has_recent_gaps(history.series, alike[0].lead_up)
 
   claim are_sound(result, history, horizon, alike)
 
   widest = alike.max_by(settings => settings.max_episodes) else panic("a group has no choices")
-  proof search.lists_every_episode(found, history, widest.lead_up, horizon, widest.context_weight)
+  proof search.lists_every_episode(
+    found, history, widest.lead_up, horizon, widest.cycle, widest.context_weight,
+  )
   nearest = found.nearest(
     widest.context_weight, widest.max_episodes, widest.max_distance,
   ) catch refusal {

@@ -12,6 +12,7 @@ pub spec fn are_kept(outcome: Outcome, series: [F64], horizon: Int, settings: Se
     and none_overlap(forecast.episodes)
     and every episode in forecast.episodes {
       is_past(episode, series, horizon, settings.lead_up)
+        and (series.size - episode.continues_at) % settings.cycle == 0
         and has_observed_continuation(episode, series)
         and episode.distance <= settings.max_distance
     }

@@ -2,7 +2,7 @@
 
 import ./distance
 import ./formula
-import ./grounds { has_no_gap, has_recent_gaps, is_episode }
+import ./grounds { has_no_gap, has_recent_gaps, is_episode, needs }
 import ./history { Channel, History, Weight, is_observed }
 import ./scale { is_mostly_observed }
 import ./selection { Candidate }
@@ -38,10 +38,11 @@ fn rounded_up(how_far: F64) -> F64 {
   if rounded >= how_far { rounded } else { max((rounded + 0.001).round_to(3), how_far) }
 }
 
-// An episode with a fully observed continuation, and the two parts of its squared distance.
+// An episode that's in step and has a fully observed continuation, and the two parts of its squared
+// distance.
 data Stretch { start: Size, shape: F64, context: F64 }
 
-// The costly part of a forecast, which all settings with the same lead-up can share.
+// The costly part of a forecast, which all settings with the same lead-up and cycle can share.
 pub type Search {
   episode_length: Int,
   stretches: List<Stretch>,
@@ -49,24 +50,25 @@ pub type Search {
   unusable_channel: Text?,
 }
 
-pub fn Search.new(history: History, horizon: Count, lead_up: LeadUp) -> Search fails Refusal {
-  claim if history.series.size < 2 * lead_up + horizon {
-    fails :too_little_history(needed) and needed == 2 * lead_up + horizon
+pub fn Search.new(history: History, horizon: Count, lead_up: LeadUp, cycle: Count) -> Search
+    fails Refusal {
+  claim if history.series.size < needs(lead_up, horizon, cycle) {
+    fails :too_little_history(needed) and needed == needs(lead_up, horizon, cycle)
   } else if has_recent_gaps(history.series, lead_up) {
     fails :recent_gaps(none)
   } else {
-    succeeds and result.is_of(history, lead_up, horizon)
+    succeeds and result.is_of(history, lead_up, horizon, cycle)
   }
 
   series = history.series
-  needed = lead_up + horizon + lead_up  // One episode, and then the recent lead-up.
+  needed = readings_needed(lead_up, horizon, cycle)
   if series.size < needed { fail :too_little_history(needed) }
   if not is_mostly_observed(series.last_items(lead_up)) { fail :recent_gaps(none) }
 
   count = series.size - needed + 1
   shapes = distance.of_shapes(series, lead_up, count)
   contexts = context_distances(history.context, lead_up, count)
-  stretches = observed_starts(series, lead_up, horizon, count)
+  stretches = usable_starts(series, lead_up, horizon, cycle, count)
     .map(start => Stretch { start, shape: shapes[start], context: contexts[start] })
 
   Search {
@@ -74,6 +76,14 @@ pub fn Search.new(history: History, horizon: Count, lead_up: LeadUp) -> Search f
     stretches,
     unusable_channel: unusable_channel(history.context, lead_up),
   }
+}
+
+// One episode's lead-up, and then enough whole cycles to hold its continuation and the recent
+// lead-up.
+pub fn readings_needed(lead_up: LeadUp, horizon: Count, cycle: Count) -> Int {
+  claim result == needs(lead_up, horizon, cycle)
+
+  lead_up + (horizon + lead_up).round_up(cycle)
 }
 
 // Returns up to `limit` separate episodes that are close enough, nearest first.
@@ -151,14 +161,23 @@ spec fn explains(refusal: Refusal, candidates: [Candidate]) -> Bool {
   }
 }
 
-// Returns the starts in `0..count` of the episodes whose continuations have no gap.
-fn observed_starts(series: [F64], lead_up: LeadUp, horizon: Count, count: Size) -> List<Size> {
+// Returns the starts in `0..count` of the episodes whose continuations are in step and have no gap.
+fn usable_starts(
+  series: [F64],
+  lead_up: LeadUp,
+  horizon: Count,
+  cycle: Count,
+  count: Size,
+) -> List<Size> {
   claim every start in result {
-    start < count and has_no_gap(series, start + lead_up, start + lead_up + horizon)
+    start < count
+      and has_no_gap(series, start + lead_up, start + lead_up + horizon)
+      and is_in_step(start + lead_up, series.size, cycle)
   }
 
   claim every start in 0..count {
-    if has_no_gap(series, start + lead_up, start + lead_up + horizon) {
+    if has_no_gap(series, start + lead_up, start + lead_up + horizon)
+        and is_in_step(start + lead_up, series.size, cycle) {
       any found in result { found == start }
     }
   }
@@ -171,12 +190,18 @@ fn observed_starts(series: [F64], lead_up: LeadUp, horizon: Count, count: Size) 
 
     if not is_observed(series[at]) {
       unbroken_from = at + 1
-    } else if at + 1 - unbroken_from >= horizon {
+    } else if at + 1 - unbroken_from >= horizon
+        and is_in_step(at + 1 - horizon, series.size, cycle) {
       starts.push(at + 1 - horizon - lead_up)
     }
   }
 
   starts
+}
+
+// The first test spares calls without a cycle a division for every reading.
+fn is_in_step(continues_at: Int, forecast_point: Size, cycle: Count) -> Bool {
+  cycle == 1 or (forecast_point - continues_at) % cycle == 0
 }
 
 fn context_distances(context: [Channel], lead_up: LeadUp, count: Size) -> List<F64> {
@@ -207,12 +232,12 @@ spec fn names(name: Text?, channel: Channel?) -> Bool {
 }
 
 // It has every possible episode and no others, each with the parts of its true distance.
-pub spec fn Search.is_of(self, history: History, lead_up: Int, horizon: Int) -> Bool {
+pub spec fn Search.is_of(self, history: History, lead_up: Int, horizon: Int, cycle: Count) -> Bool {
   series = history.series
   @episode_length == lead_up + horizon
     and names(@unusable_channel, grounds.first_with_gaps(history.context, lead_up))
     and (every stretch in @stretches {
-      is_episode(series, lead_up, horizon, stretch.start)
+      is_episode(series, lead_up, horizon, cycle, stretch.start)
         and identical(stretch.shape, formula.shape_square(series, lead_up, stretch.start))
         and identical(
           stretch.context,
@@ -220,7 +245,7 @@ pub spec fn Search.is_of(self, history: History, lead_up: Int, horizon: Int) -> 
         )
     })
     and every start in 0..series.size {
-      if is_episode(series, lead_up, horizon, start) {
+      if is_episode(series, lead_up, horizon, cycle, start) {
         any stretch in @stretches { stretch.start == start }
       }
     }
@@ -232,14 +257,15 @@ pub proof fn lists_every_episode(
   history: History,
   lead_up: Int,
   horizon: Int,
+  cycle: Count,
   context_weight: Weight,
 ) {
-  require search.is_of(history, lead_up, horizon)
+  require search.is_of(history, lead_up, horizon, cycle)
 
   spec all = search.candidates(context_weight)
 
   claim every candidate in all {
-    is_episode(history.series, lead_up, horizon, candidate.start)
+    is_episode(history.series, lead_up, horizon, cycle, candidate.start)
       and identical(
         candidate.distance,
         formula.distance(history, lead_up, context_weight, candidate.start),
@@ -247,7 +273,7 @@ pub proof fn lists_every_episode(
   }
 
   claim every start in 0..history.series.size {
-    if is_episode(history.series, lead_up, horizon, start) {
+    if is_episode(history.series, lead_up, horizon, cycle, start) {
       any candidate in all { candidate.start == start }
     }
   }

@@ -1,9 +1,10 @@
 // Compares the package with the slow, plain statement of it in plain.stet.
 
-import analogs { Channel, Level, Outcome, Settings }
+import analogs { Channel, Count, Level, Outcome, Settings }
 import random
 import ./plain
 
+type Cycle = Int where 2 <= it <= 30
 type Small = Int where 2 <= it <= 6
 
 fn wave(edit rng: random.Rng, size: Int, missing: F64) -> List<F64> {
@@ -33,7 +34,7 @@ fn checked_outcome(series: [F64], horizon: Int, settings: Settings, context: [Ch
 }
 
 // Checks a call with up to three channels, in which every size, weight and setting is drawn.
-fn check_drawn_call(seed: u64) -> Outcome {
+fn check_drawn_call(seed: u64, cycle: Count = 1) -> Outcome {
   var rng = random.new(seed)
   size = rng.below(90)
   series = wave(edit rng, size, one_of(edit rng, [0.0, 0.05, 0.3]))
@@ -51,6 +52,7 @@ fn check_drawn_call(seed: u64) -> Outcome {
     level: one_of(edit rng, Level.all),
     context_weight: one_of(edit rng, [0.0, 0.03, 0.2, 1.0]),
     max_distance: one_of(edit rng, [0.0, 0.3, 0.5, 1.0, 100.0]),
+    cycle,
   }
 
   checked_outcome(series, rng.between(1, 6), settings, context)
@@ -74,8 +76,12 @@ test "any call gives the model's forecast, or the model's refusal" (seed: u64) {
   _ = check_drawn_call(seed)
 }
 
+test "so does any call with a cycle" (seed: u64, cycle: Cycle) { _ = check_drawn_call(seed, cycle) }
+
 test "the drawn calls meet every kind of outcome" {
-  outcomes = List.filled_by(400, seed => check_drawn_call(u64(seed)))
+  // A longer cycle leaves fewer episodes, so it takes more calls to find blends.
+  cycle = each(1, 3)
+  outcomes = List.filled_by(400 * cycle, seed => check_drawn_call(u64(seed), cycle))
   expect outcomes.count(outcome => outcome is :forecast(found) and found.episodes.size > 1) >= 50
   expect outcomes.count(outcome => outcome is :declined(:too_little_history(_))) >= 10
   expect outcomes.count(outcome => outcome is :declined(:recent_gaps(none))) >= 10

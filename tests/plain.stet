@@ -6,7 +6,9 @@ import analogs { Channel, Episode, Forecast, Outcome, Settings }
 // What `analogs.forecast_with` should return, apart from rounding.
 pub fn outcome(series: [F64], horizon: Int, settings: Settings, context: [Channel]) -> Outcome {
   lead_up = settings.lead_up
-  needed = 2 * lead_up + horizon
+  var span: Int = settings.cycle
+  while span < lead_up + horizon { span += settings.cycle }
+  needed = lead_up + span
   if series.size < needed { return :declined(:too_little_history(needed)) }
   if has_recent_gaps(series, lead_up) { return :declined(:recent_gaps(none)) }
 
@@ -60,7 +62,8 @@ fn has_recent_gaps(values: [F64], lead_up: Int) -> Bool {
   2 * present(values.last_items(lead_up)).size <= lead_up
 }
 
-// Every episode that lacks no reading that it needs. The weights don't add up to 1 yet.
+// Every episode that's in step and lacks no reading that it needs. The weights don't add up to 1
+// yet.
 fn complete_episodes(
   series: [F64],
   horizon: Int,
@@ -74,6 +77,8 @@ fn complete_episodes(
   var episodes = List<Episode>()
   for start in 0..=series.size - 2 * lead_up - horizon {
     (continues_at, end) = (start + lead_up, start + lead_up + horizon)
+    if continues_at % settings.cycle != series.size % settings.cycle { continue }
+
     gaps = differences(series, start, lead_up)
     channel_gaps = channels.map(channel => differences(channel.values, start, lead_up))
     if has_gap(series[continues_at..end]) or has_gap(gaps) or channel_gaps.any(has_gap) { continue }

@@ -1,0 +1,58 @@
+// Episodes from the same point in a cycle.
+
+import analogs { Count, Outcome, Settings }
+
+// 10, 20, 10, 20, 10, 0, over and over.
+fn sixes(size: Int) -> List<F64> {
+  List.filled_by(size, at => [10.0, 20.0, 10.0, 20.0, 10.0, 0.0][at % 6])
+}
+
+fn next(series: [F64], cycle: Count, max_episodes: Count = 1) -> Outcome {
+  analogs.forecast_with(series, 1, Settings { lead_up: 2, max_episodes, cycle })
+}
+
+// The forecast's first value, and where each of its episodes continues.
+fn answer(outcome: Outcome) -> (F64, List<Int>) {
+  :forecast(forecast) = outcome else panic("it declined")
+  (forecast.values[0], forecast.episodes.map(episode => episode.continues_at))
+}
+
+test "an episode that's out of step doesn't displace one that it overlaps" {
+  expect answer(next(sixes(17), cycle: 1)) == (20.0, [12])
+  expect answer(next(sixes(17), cycle: 6)) == (0.0, [11])
+}
+
+test "only episodes in step are blended" {
+  outcome = next(sixes(17), cycle: 6, max_episodes: 5)
+  expect answer(outcome) == (0.0, [11, 5])
+  expect outcome is :forecast(found) and found.episodes.map(episode => episode.weight) == [0.5, 0.5]
+}
+
+test "a refusal's nearest distance is that of an episode in step" {
+  expect next(sixes(17), cycle: 13) == :declined(:nothing_close(2.0))
+}
+
+test "an episode that's out of step doesn't count as complete" {
+  var series = sixes(17)
+  series[5] = F64.nan()
+  series[11] = F64.nan()
+  expect next(series, cycle: 6) == :declined(:no_complete_episode)
+  expect answer(next(series, cycle: 1)) == (20.0, [9])
+}
+
+test "the history has to reach back to an episode in step" {
+  expect next(sixes(7), cycle: 6) == :declined(:too_little_history(8))
+  expect answer(next(sixes(8), cycle: 6)) == (10.0, [2])
+}
+
+test "too little history for the cycle is given before recent gaps" {
+  expect next(sixes(6) + [F64.nan()], cycle: 6) == :declined(:too_little_history(8))
+}
+
+test "the largest sizes don't overflow the count of readings needed" {
+  most = 1 << 56
+  expect analogs.forecast_with([], most, Settings { lead_up: most, cycle: most - 1 })
+    == :declined(:too_little_history(most + 3 * (most - 1)))
+}
+
+expect Settings { lead_up: 2 }.cycle == 1
