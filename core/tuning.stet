@@ -2,14 +2,15 @@
 
 import ./accuracy
 import ./blend { Level }
+import ./grounds { needs }
 import ./history { History, Weight }
 import ./predict { Distance, Settings }
-import ./search { Count, LeadUp }
+import ./search { Count, LeadUp, readings_needed }
 
 // A short horizon still needs lead-ups that are long enough to have a recognizable shape.
 const shortest_base = 8
 
-// The backtests try every combination of the four lists. To fix a setting, give just one value.
+// The backtests try every combination of the five lists. To fix a setting, give just one value.
 pub data Options {
   // If this is empty, they're ½, 1, 2 and 4 times the horizon, or 4, 8, 16 and 32 if that's longer.
   lead_ups: List<LeadUp> = [],
@@ -20,7 +21,9 @@ pub data Options {
   max_distance: Distance = predict.default_max_distance,
   // How many earlier forecast points to try. They're one horizon apart.
   backtests: Count = 30,
-} where max_episodes.size > 0 and levels.size > 0 and context_weights.size > 0
+  // Each is a count of readings, such as 168 for a week of hours.
+  cycles: List<Count> = [1],
+} where max_episodes.size > 0 and levels.size > 0 and context_weights.size > 0 and cycles.size > 0
 
 // All that's decided before any reading is looked at.
 pub data Plan { horizon: Count, backtests: Count, choices: List<Settings> }
@@ -34,9 +37,9 @@ pub fn Plan.new(horizon: Count, options: Options, has_context: Bool) -> Plan {
 
   lead_ups = if options.lead_ups.is_empty() { default_lead_ups(horizon) } else { options.lead_ups }
   context_weights: List<Weight> = if has_context { options.context_weights } else { [0.0] }
-  choices = lead_ups.flat_map(lead_up => {
-    context_weights.flat_map(context_weight => choices_with(lead_up, context_weight, options))
-  })
+  choices = lead_ups.flat_map(lead_up => options.cycles.flat_map(cycle => {
+    context_weights.flat_map(weight => choices_with(lead_up, cycle, weight, options))
+  }))
 
   prove every settings: Settings {
     if options.offer(settings, horizon, has_context) {
@@ -46,8 +49,10 @@ pub fn Plan.new(horizon: Count, options: Options, has_context: Bool) -> Plan {
 
   prove every settings: Settings {
     every lead_up in lead_ups {
-      every weight in context_weights {
-        if choices_with(lead_up, weight, options).has(settings) { choices.has(settings) }
+      every cycle in options.cycles {
+        every weight in context_weights {
+          if choices_with(lead_up, cycle, weight, options).has(settings) { choices.has(settings) }
+        }
       }
     }
   }
@@ -55,10 +60,16 @@ pub fn Plan.new(horizon: Count, options: Options, has_context: Bool) -> Plan {
   Plan { horizon, backtests: options.backtests, choices }
 }
 
-fn choices_with(lead_up: LeadUp, context_weight: Weight, options: Options) -> List<Settings> {
+fn choices_with(
+  lead_up: LeadUp,
+  cycle: Count,
+  context_weight: Weight,
+  options: Options,
+) -> List<Settings> {
   claim every settings: Settings {
     result.has(settings)
       == (settings.lead_up == lead_up
+        and settings.cycle == cycle
         and settings.context_weight == context_weight
         and options.max_episodes.has(settings.max_episodes)
         and options.levels.has(settings.level)
@@ -73,14 +84,16 @@ fn choices_with(lead_up: LeadUp, context_weight: Weight, options: Options) -> Li
       level,
       context_weight,
       max_distance,
+      cycle,
     })
   })
 }
 
 // Whether these settings are one of the combinations that the options ask for.
 pub spec fn Options.offer(self, settings: Settings, horizon: Int, has_context: Bool) -> Bool {
-  Settings { lead_up, max_episodes, level, context_weight, max_distance, .. } = settings
+  Settings { lead_up, max_episodes, level, context_weight, max_distance, cycle } = settings
   (if @lead_ups.is_empty() { is_default(lead_up, horizon) } else { @lead_ups.has(lead_up) })
+    and @cycles.has(cycle)
     and @max_episodes.has(max_episodes)
     and @levels.has(level)
     and (if has_context { @context_weights.has(context_weight) } else { context_weight == 0.0 })
@@ -161,12 +174,12 @@ pub fn best(plan: Plan, size: Size, results: [Round]) -> Settings {
     identical(plan.choices[winner], result) and wins(winner, plan, size, results)
   }
 
-  shortest =
-    plan.choices.map(settings => settings.lead_up).min() else panic("a plan has no choices")
-  longest_allowed = max(shortest, (size - plan.horizon) / 2)
+  needed =
+    plan.choices.map(settings => readings_needed(settings.lead_up, plan.horizon, settings.cycle))
+  least = needed.min() else panic("a plan has no choices")
   totals = List
     .filled_by(plan.choices.size, choice => total_of(choice, results))
-    .filter(total => plan.choices[total.choice].lead_up <= longest_allowed)
+    .filter(total => needed[total.choice] <= max(size, least))
   most_answers = totals.map(total => total.answers).max() else panic("no choice suits")
   winner = totals.min_by(total => (2 * total.answers < most_answers, -total.gain))
     else panic("no choice suits")
@@ -175,8 +188,9 @@ pub fn best(plan: Plan, size: Size, results: [Round]) -> Settings {
 
 // The history is long enough for these settings, or else no other choice needs less.
 pub spec fn suits(settings: Settings, plan: Plan, size: Int) -> Bool {
-  2 * settings.lead_up + plan.horizon <= size
-    or every other in plan.choices { settings.lead_up <= other.lead_up }
+  needed = needs(settings.lead_up, plan.horizon, settings.cycle)
+  needed <= size
+    or every other in plan.choices { needed <= needs(other.lead_up, plan.horizon, other.cycle) }
 }
 
 data Total { choice: Int, answers: Int, gain: F64 }

@@ -45,6 +45,20 @@ test "a round's shared work gives each choice the gain that it would get alone" 
   }
 }
 
+test "choices are listed by lead-up, then by cycle, and then by context weight" {
+  options = Options {
+    lead_ups: [4, 2],
+    max_episodes: [1],
+    levels: [:mean],
+    context_weights: [1.0, 0.0],
+    cycles: [7, 3],
+  }
+
+  listed =
+    Plan.new(1, options, true).choices.map(it => "{it.lead_up} {it.cycle} {it.context_weight}")
+  expect listed == ["4 7 1", "4 7 0", "4 3 1", "4 3 0", "2 7 1", "2 7 0", "2 3 1", "2 3 0"]
+}
+
 test "a short history has fewer rounds" {
   size = each(0..5)
   series = List.filled(size, 1.0)
@@ -58,12 +72,13 @@ expect Plan.new(24, Options {}, false).choices.size == 24
 
 test "options with nothing to try are refused" {
   sim.allow_panics(1)
-  sizes = each([1, 1, 1], [0, 1, 1], [1, 0, 1], [1, 1, 0])
+  sizes = each([1, 1, 1, 1], [0, 1, 1, 1], [1, 0, 1, 1], [1, 1, 0, 1], [1, 1, 1, 0])
   is_accepted = tasks.isolated(() => {
     _ = Options {
       max_episodes: List.filled(sizes[0], Count(5)),
       levels: List.filled(sizes[1], Level.mean),
       context_weights: List.filled(sizes[2], Weight(1.0)),
+      cycles: List.filled(sizes[3], Count(1)),
     }
 
     true

@@ -1,6 +1,6 @@
 // Episodes from the same point in a cycle.
 
-import analogs { Count, Outcome, Settings }
+import analogs { Count, LeadUp, Options, Outcome, Settings }
 
 // 10, 20, 10, 20, 10, 0, over and over.
 fn sixes(size: Int) -> List<F64> {
@@ -9,6 +9,11 @@ fn sixes(size: Int) -> List<F64> {
 
 fn next(series: [F64], cycle: Count, max_episodes: Count = 1) -> Outcome {
   analogs.forecast_with(series, 1, Settings { lead_up: 2, max_episodes, cycle })
+}
+
+// Only the cycle is left to choose.
+fn trying(cycles: [Count], lead_up: LeadUp, backtests: Count) -> Options {
+  Options { lead_ups: [lead_up], max_episodes: [1], levels: [:mean], backtests, cycles }
 }
 
 // The forecast's first value, and where each of its episodes continues.
@@ -56,3 +61,31 @@ test "the largest sizes don't overflow the count of readings needed" {
 }
 
 expect Settings { lead_up: 2 }.cycle == 1
+
+test "if no cycle fits the history, the one that needs least is reported" {
+  report = analogs.forecast(sixes(13), 3, options: trying([12, 5], lead_up: 4, backtests: 30))
+  expect report.outcome == :declined(:too_little_history(14))
+  expect report.settings.cycle == 5
+}
+
+test "a cycle that needs more history than there is can't win a tie" {
+  report = analogs.forecast(sixes(8), 1, options: trying([7, 6], lead_up: 2, backtests: 6))
+  expect report.settings.cycle == 6
+  expect answer(report.outcome) == (10.0, [2])
+}
+
+test "the backtests find the cycle that the series follows" {
+  report = analogs.forecast(sixes(60), 1, options: trying([1, 6], lead_up: 2, backtests: 6))
+  record = report.record
+  expect report.settings.cycle == 6
+  expect record.trials.map(trial => trial.settings.cycle) == [6, 6, 6, 6, 6, 6]
+  expect answer(report.outcome).0 == 10.0
+  expect record.wins() == 6
+  expect record.mean_error() == 0.0 and record.last_value_error() == 10.0
+}
+
+test "a tie goes to the cycle that's listed first" {
+  cycles: List<Count> = each([6, 12], [12, 6])
+  report = analogs.forecast(sixes(60), 1, options: trying(cycles, lead_up: 2, backtests: 6))
+  expect report.settings.cycle == cycles[0]
+}

@@ -6,9 +6,7 @@ import analogs { Channel, Episode, Forecast, Outcome, Settings }
 // What `analogs.forecast_with` should return, apart from rounding.
 pub fn outcome(series: [F64], horizon: Int, settings: Settings, context: [Channel]) -> Outcome {
   lead_up = settings.lead_up
-  var span: Int = settings.cycle
-  while span < lead_up + horizon { span += settings.cycle }
-  needed = lead_up + span
+  needed = readings_needed(settings, horizon)
   if series.size < needed { return :declined(:too_little_history(needed)) }
   if has_recent_gaps(series, lead_up) { return :declined(:recent_gaps(none)) }
 
@@ -56,6 +54,12 @@ fn figures(forecast: Forecast) -> List<F64> {
 
 fn are_near(a: [F64], b: [F64]) -> Bool {
   a.size == b.size and every at, value in a { value == b[at] or value.is_near(b[at], 1e-9) }
+}
+
+pub fn readings_needed(settings: Settings, horizon: Int) -> Int {
+  var span: Int = settings.cycle
+  while span < settings.lead_up + horizon { span += settings.cycle }
+  settings.lead_up + span
 }
 
 fn has_recent_gaps(values: [F64], lead_up: Int) -> Bool {

@@ -4,6 +4,7 @@
 import analogs {
   Channel, Errors, LeadUp, Options, Outcome, Record, Report, Settings, Trial, Weight,
 }
+import ./plain { readings_needed }
 
 // What `analogs.forecast` should return.
 pub fn report(series: [F64], horizon: Int, context: [Channel], options: Options) -> Report {
@@ -80,18 +81,19 @@ fn combinations(horizon: Int, options: Options, has_context: Bool) -> List<Setti
   ]
   lead_ups = if options.lead_ups.is_empty() { usual } else { options.lead_ups }
   weights: List<Weight> = if has_context { options.context_weights } else { [0.0] }
-  lead_ups.flat_map(lead_up => weights.flat_map(context_weight => {
+  max_distance = options.max_distance
+  lead_ups.flat_map(lead_up => options.cycles.flat_map(cycle => weights.flat_map(context_weight => {
     options.max_episodes.flat_map(max_episodes => options.levels.map(level => {
-      Settings { lead_up, max_episodes, level, context_weight, max_distance: options.max_distance }
+      Settings { lead_up, max_episodes, level, context_weight, max_distance, cycle }
     }))
-  }))
+  })))
 }
 
-// Those that the history is long enough for, or else those with the shortest lead-up.
+// Those that the history is long enough for, or else those that need least.
 fn usable(choices: [Settings], size: Int, horizon: Int) -> List<Settings> {
   choices.filter(settings => {
-    2 * settings.lead_up + horizon <= size
-      or choices.all(other => other.lead_up >= settings.lead_up)
+    needed = readings_needed(settings, horizon)
+    needed <= size or choices.all(other => readings_needed(other, horizon) >= needed)
   })
 }
 

@@ -5,6 +5,7 @@ import random
 import ./plain_backtests
 
 const lead_ups: List<LeadUp> = [2, 3, 5, 8]
+const cycles: List<Count> = [1, 2, 5, 10, 33, 100]
 const max_episodes: List<Count> = [1, 2, 4]
 const context_weights: List<Weight> = [0.0, 0.1, 1.0]
 
@@ -48,8 +49,8 @@ fn checked_report(series: [F64], horizon: Int, context: [Channel], options: Opti
   report
 }
 
-test "any call gives the model's settings, outcome and record" (seed: u64) {
-  var rng = random.new(seed)
+// Checks a call in which every size and option is drawn, apart from the cycles.
+fn check_drawn_call(edit rng: random.Rng, tried: [Count]) {
   size = rng.below(70)
   series = readings(edit rng, size)
   values = List.filled_by(rng.below(3), _ => readings(edit rng, size))
@@ -61,9 +62,21 @@ test "any call gives the model's settings, outcome and record" (seed: u64) {
     context_weights: some_of(edit rng, context_weights),
     max_distance: [0.2, 0.5, 2.0][rng.below(3)],
     backtests: rng.between(1, 5),
+    cycles: tried,
   }
 
   _ = checked_report(series, rng.between(1, 4), context, options)
+}
+
+test "any call gives the model's settings, outcome and record" (seed: u64) {
+  var rng = random.new(seed)
+  check_drawn_call(edit rng, [1])
+}
+
+test "so does any call with cycles" (seed: u64) {
+  var rng = random.new(seed)
+  tried = some_of(edit rng, cycles)
+  check_drawn_call(edit rng, tried)
 }
 
 test "so does one with the default lists" {
@@ -101,4 +114,5 @@ expect Options {} == Options {
   context_weights: [1.0, 0.1, 0.0],
   max_distance: 0.5,
   backtests: 30,
+  cycles: [1],
 }
