@@ -12,6 +12,7 @@ import ./core/history { History }
 import ./core/predict
 import ./core/promises
 import ./core/record
+import ./core/rival
 import ./core/search
 import ./core/tuning { Plan }
 
@@ -26,6 +27,7 @@ pub type Settings = predict.Settings
 pub type Weight = history.Weight
 
 // What comes back.
+pub type CycleErrors = rival.CycleErrors
 pub type Episode = blend.Episode
 pub type Errors = accuracy.Errors
 pub type Forecast = blend.Forecast
@@ -37,7 +39,8 @@ pub type Report = backtest.Report
 pub type Trial = record.Trial
 
 // Forecasts the next `horizon` readings, or declines to, with the settings that did best in
-// backtests. The report also has the method's record against repeating the last value.
+// backtests. The report also has the method's record against repeating the last value, and the last
+// cycle.
 pub fn forecast(
   series: [F64],
   horizon: Count,
@@ -107,6 +110,13 @@ pub fn forecast(
         trial.at == series.size - (index + 1) * horizon
           and accuracy.are_fair(trial.errors, trial.outcome, series, trial.at)
       }
+  }
+
+  // Every trial meets the same second rival, whichever cycle won it.
+  claim if succeeds {
+    options.has_longest_cycle(result.record.cycle) and every trial in result.record.trials {
+      rival.is_fair(trial.cycle_errors, trial.outcome, series, trial.at, result.record.cycle)
+    }
   }
 
   plan = Plan.new(horizon, options, not context.is_empty())

@@ -7,6 +7,7 @@ import ./accuracy
 import ./history { History }
 import ./predict { Outcome, Settings }
 import ./record { Record, Trial }
+import ./rival
 import ./tuning { Plan, Round, are_rounds }
 
 pub data Report { outcome: Outcome, settings: Settings, record: Record }
@@ -14,11 +15,13 @@ pub data Report { outcome: Outcome, settings: Settings, record: Record }
 pub fn report(history: History, plan: Plan) -> Report {
   claim says_now(history, plan, result.settings, result.outcome)
   claim result.record.trials.size == plan.points_in(history.series.size, plan.backtests)
+  claim result.record.cycle == plan.rival_cycle
   claim every index, past in result.record.trials {
     past.at == history.series.size - (index + 1) * plan.horizon
       and past.at >= 1
       and says_now(history.before(past.at), plan, past.settings, past.outcome)
       and accuracy.are_fair(past.errors, past.outcome, history.series, past.at)
+      and rival.is_fair(past.cycle_errors, past.outcome, history.series, past.at, plan.rival_cycle)
   }
 
   // The oldest trial needs as many rounds before it as today's forecast does.
@@ -29,7 +32,7 @@ pub fn report(history: History, plan: Plan) -> Report {
   Report {
     outcome: predict.outcome(history, plan.horizon, settings),
     settings,
-    record: Record { trials },
+    record: Record { trials, cycle: plan.rival_cycle },
   }
 }
 
@@ -41,12 +44,21 @@ fn trial(history: History, plan: Plan, rounds: [Round], back: Int) -> Trial {
   claim result.at == history.series.size - back * plan.horizon and result.at >= 1
   claim says_now(history.before(result.at), plan, result.settings, result.outcome)
   claim accuracy.are_fair(result.errors, result.outcome, history.series, result.at)
+  claim rival.is_fair(
+    result.cycle_errors, result.outcome, history.series, result.at, plan.rival_cycle,
+  )
 
   at = history.series.size - back * plan.horizon
   proof older_rounds_are_shared(history, plan, rounds, back, at)
   settings = tuning.best(plan, at, rounds[back..].first_items(plan.backtests))
   outcome = predict.outcome(history.before(at), plan.horizon, settings)
-  Trial { at, settings, outcome, errors: accuracy.of(outcome, history.series, at) }
+  Trial {
+    at,
+    settings,
+    outcome,
+    errors: accuracy.of(outcome, history.series, at),
+    cycle_errors: rival.errors_of(outcome, history.series, at, plan.rival_cycle),
+  }
 }
 
 // These are the settings and the outcome that follow from this history alone.

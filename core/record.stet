@@ -1,14 +1,22 @@
-// How the forecaster has done against simply repeating the last value.
+// How the forecaster has done against simply repeating the last value, and the last cycle.
 
 import ./accuracy { Errors }
 import ./predict { Outcome, Settings }
+import ./rival { CycleErrors }
+import ./search { Count }
 
 // What the package would have said just before reading `at` arrived, and how that turned out.
 // There are no errors if it declined.
-pub data Trial { at: Int, settings: Settings, outcome: Outcome, errors: Errors? }
+pub data Trial {
+  at: Int,
+  settings: Settings,
+  outcome: Outcome,
+  errors: Errors?,
+  cycle_errors: CycleErrors? = none,
+}
 
-// The trials are one horizon apart, latest first.
-pub data Record { trials: List<Trial> }
+// The trials are one horizon apart, latest first. In all of them, the second rival repeats `cycle`.
+pub data Record { trials: List<Trial>, cycle: Count = 1 }
 
 pub fn Record.answered(self) -> Int {
   claim result == @trials.count(trial => trial.outcome is not :declined(_))

@@ -26,10 +26,11 @@ pub data Options {
 } where max_episodes.size > 0 and levels.size > 0 and context_weights.size > 0 and cycles.size > 0
 
 // All that's decided before any reading is looked at.
-pub data Plan { horizon: Count, backtests: Count, choices: List<Settings> }
+pub data Plan { horizon: Count, backtests: Count, choices: List<Settings>, rival_cycle: Count }
 
 pub fn Plan.new(horizon: Count, options: Options, has_context: Bool) -> Plan {
   claim result.horizon == horizon and result.backtests == options.backtests
+  claim options.has_longest_cycle(result.rival_cycle)
   claim every settings in result.choices { options.offer(settings, horizon, has_context) }
   claim every settings: Settings {
     if options.offer(settings, horizon, has_context) { result.choices.has(settings) }
@@ -57,7 +58,8 @@ pub fn Plan.new(horizon: Count, options: Options, has_context: Bool) -> Plan {
     }
   }
 
-  Plan { horizon, backtests: options.backtests, choices }
+  rival_cycle = options.cycles.max() else panic("the options have no cycles")
+  Plan { horizon, backtests: options.backtests, choices, rival_cycle }
 }
 
 fn choices_with(
@@ -98,6 +100,10 @@ pub spec fn Options.offer(self, settings: Settings, horizon: Int, has_context: B
     and @levels.has(level)
     and (if has_context { @context_weights.has(context_weight) } else { context_weight == 0.0 })
     and max_distance == @max_distance
+}
+
+pub spec fn Options.has_longest_cycle(self, cycle: Count) -> Bool {
+  @cycles.has(cycle) and every other in @cycles { other <= cycle }
 }
 
 spec fn is_default(lead_up: Int, horizon: Int) -> Bool {

@@ -1,11 +1,14 @@
-// Episodes from the same point in a cycle.
+// Episodes from the same point in a cycle, and the record against repeating the last cycle.
 
-import analogs { Count, LeadUp, Options, Outcome, Settings }
+import analogs { Count, CycleErrors, Errors, LeadUp, Options, Outcome, Record, Settings }
 
 // 10, 20, 10, 20, 10, 0, over and over.
 fn sixes(size: Int) -> List<F64> {
   List.filled_by(size, at => [10.0, 20.0, 10.0, 20.0, 10.0, 0.0][at % 6])
 }
+
+// 0, 11, 2, 13, and so on to 18, 29.
+fn zigzag() -> List<F64> { List.filled_by(20, at => F64(at + 10 * (at % 2))) }
 
 fn next(series: [F64], cycle: Count, max_episodes: Count = 1) -> Outcome {
   analogs.forecast_with(series, 1, Settings { lead_up: 2, max_episodes, cycle })
@@ -14,6 +17,14 @@ fn next(series: [F64], cycle: Count, max_episodes: Count = 1) -> Outcome {
 // Only the cycle is left to choose.
 fn trying(cycles: [Count], lead_up: LeadUp, backtests: Count) -> Options {
   Options { lead_ups: [lead_up], max_episodes: [1], levels: [:mean], backtests, cycles }
+}
+
+// A record with one trial, at 17, which has to forecast the rest of the zigzag as it first was.
+fn record_at_17(series: [F64], cycles: [Count]) -> Record {
+  record = analogs.forecast(series, 3, options: trying(cycles, lead_up: 4, backtests: 1)).record
+  expect record.trials is [trial] and trial.at == 17
+  expect record.trials[0].outcome is :forecast(found) and found.values == [27.0, 18.0, 29.0]
+  record
 }
 
 // The forecast's first value, and where each of its episodes continues.
@@ -88,4 +99,42 @@ test "a tie goes to the cycle that's listed first" {
   cycles: List<Count> = each([6, 12], [12, 6])
   report = analogs.forecast(sixes(60), 1, options: trying(cycles, lead_up: 2, backtests: 6))
   expect report.settings.cycle == cycles[0]
+  expect report.record.cycle == 12
+}
+
+test "the second rival repeats its own prediction, and not a reading that it couldn't know" {
+  trial = record_at_17(zigzag(), [2]).trials[0]
+  expect trial.cycle_errors == CycleErrors { readings: 3, forecast: 0.0, last_cycle: 8.0 }
+  expect trial.errors == Errors { readings: 3, forecast: 0.0, last_value: 26.0 }
+}
+
+test "it goes back another cycle for a reading that's missing" {
+  var series = zigzag()
+  series[15] = F64.nan()
+  trial = record_at_17(series, [2]).trials[0]
+  expect trial.cycle_errors == CycleErrors { readings: 3, forecast: 0.0, last_cycle: 12.0 }
+}
+
+test "a step that it has nothing for is left out of its comparison alone" {
+  var series = zigzag()
+  series[17] = 30.0
+  record = record_at_17(series, [2, 18])
+  trial = record.trials[0]
+  expect trial.settings.cycle == 2 and record.cycle == 18
+  expect trial.errors == Errors { readings: 3, forecast: 3.0, last_value: 29.0 }
+  expect trial.cycle_errors == CycleErrors { readings: 2, forecast: 0.0, last_cycle: 36.0 }
+
+  expect record_at_17(series, [2, 100]).trials[0].cycle_errors
+    == CycleErrors { readings: 0, forecast: 0.0, last_cycle: 0.0 }
+}
+
+test "with no cycles given, the second rival is the last value" {
+  var series = zigzag()
+  series[17] = 30.0
+  options = Options { lead_ups: [4], max_episodes: [1], levels: [:mean], backtests: 1 }
+  report = analogs.forecast(series, 3, options: options)
+  trial = report.record.trials[0]
+  expect (report.settings.cycle, trial.settings.cycle, report.record.cycle) == (1, 1, 1)
+  expect trial.errors == Errors { readings: 3, forecast: 3.0, last_value: 29.0 }
+  expect trial.cycle_errors == CycleErrors { readings: 3, forecast: 3.0, last_cycle: 29.0 }
 }

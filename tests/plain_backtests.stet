@@ -2,20 +2,22 @@
 // forecast afresh, by giving `analogs.forecast_with` just the readings that were known by then.
 
 import analogs {
-  Channel, Errors, LeadUp, Options, Outcome, Record, Report, Settings, Trial, Weight,
+  Channel, Count, CycleErrors, Errors, LeadUp, Options, Outcome, Record, Report, Settings, Trial,
+  Weight,
 }
 import ./plain { readings_needed }
 
 // What `analogs.forecast` should return.
 pub fn report(series: [F64], horizon: Int, context: [Channel], options: Options) -> Report {
+  cycle = options.cycles.sorted()[options.cycles.size - 1]
   trials = points(series.size, horizon, options.backtests).map(at => {
     chosen = best_settings(series[..at], horizon, cut(context, at), options)
-    trial(series, horizon, context, chosen, at)
+    trial(series, horizon, context, chosen, at, cycle)
   })
 
   settings = best_settings(series, horizon, context, options)
   outcome = analogs.forecast_with(series, horizon, settings, context)
-  Report { outcome, settings, record: Record { trials } }
+  Report { outcome, settings, record: Record { trials, cycle } }
 }
 
 pub fn best_settings(
@@ -27,7 +29,7 @@ pub fn best_settings(
   choices = usable(combinations(horizon, options, not context.is_empty()), series.size, horizon)
   answers = choices.map(settings => {
     points(series.size, horizon, options.backtests)
-      .filter_map(at => trial(series, horizon, context, settings, at).errors)
+      .filter_map(at => trial(series, horizon, context, settings, at, 1).errors)
   })
 
   var winner: Settings? = none, most_saved = -F64.infinity()
@@ -50,6 +52,7 @@ pub fn trial(
   context: [Channel],
   settings: Settings,
   at: Int,
+  rival_cycle: Count,
 ) -> Trial {
   outcome = analogs.forecast_with(series[..at], horizon, settings, cut(context, at))
   Trial {
@@ -57,6 +60,7 @@ pub fn trial(
     settings,
     outcome,
     errors: errors_of(outcome, series[..at], series[at..at + horizon]),
+    cycle_errors: cycle_errors_of(outcome, series[..at], series[at..at + horizon], rival_cycle),
   }
 }
 
@@ -70,6 +74,29 @@ fn errors_of(outcome: Outcome, known: [F64], followed: [F64]) -> Errors? {
     forecast: steps.sum(step => (followed[step] - forecast.values[step]).abs()),
     last_value: steps.sum(step => (followed[step] - last_value).abs()),
   }
+}
+
+fn cycle_errors_of(outcome: Outcome, known: [F64], followed: [F64], cycle: Count) -> CycleErrors? {
+  :forecast(forecast) = outcome else return none
+  compared = List
+    .filled_by(followed.size, step => step)
+    .filter(step => not followed[step].is_nan())
+    .filter_map(step => second_rival(known, step, cycle).map(reading => (step, reading)))
+  CycleErrors {
+    readings: compared.size,
+    forecast: compared.sum(((step, _)) => (followed[step] - forecast.values[step]).abs()),
+    last_cycle: compared.sum(((step, reading)) => (followed[step] - reading).abs()),
+  }
+}
+
+// The latest observed reading that lies before the forecast point, and a whole number of cycles
+// before this step.
+fn second_rival(known: [F64], step: Int, cycle: Count) -> F64? {
+  for at, reading in reverse known {
+    if not reading.is_nan() and (known.size + step - at) % cycle == 0 { return reading }
+  }
+
+  none
 }
 
 fn combinations(horizon: Int, options: Options, has_context: Bool) -> List<Settings> {

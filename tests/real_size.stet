@@ -26,7 +26,7 @@ fn check(report: Report, series: [F64], horizon: Int, context: [Channel]) {
 
   replayed = List.filled_by(30, index => {
     at = series.size - (index + 1) * horizon
-    plain_backtests.trial(series, horizon, context, report.record.trials[index].settings, at)
+    plain_backtests.trial(series, horizon, context, report.record.trials[index].settings, at, 1)
   })
 
   if report.record.trials != replayed or report.record.wins() < 25 {
