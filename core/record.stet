@@ -48,14 +48,18 @@ pub fn Record.losses(self) -> Int {
 
 // The forecasts' mean absolute error, or none if no forecast could be checked against a reading.
 pub fn Record.mean_error(self) -> F64? {
-  claim is_mean(result, @judged().sum(both => both.forecast), self)
+  claim is_mean(result, @judged().sum(both => both.forecast), @judged().sum(both => both.readings))
 
   @per_reading(errors => errors.forecast)
 }
 
 // The mean absolute error of repeating the last value, on the same readings.
 pub fn Record.last_value_error(self) -> F64? {
-  claim is_mean(result, @judged().sum(both => both.last_value), self)
+  claim is_mean(
+    result,
+    @judged().sum(both => both.last_value),
+    @judged().sum(both => both.readings),
+  )
 
   @per_reading(errors => errors.last_value)
 }
@@ -63,32 +67,100 @@ pub fn Record.last_value_error(self) -> F64? {
 // The share of the last value's error that the forecasts avoided: 1 is perfect, and below 0 they
 // did harm. It's none if there was no error to avoid.
 pub fn Record.skill(self) -> F64? {
-  claim if @mean_error() is some(ours) and @last_value_error() is some(theirs) and theirs != 0.0 {
-    result is some(share) and identical(share, 1.0 - ours / theirs)
-  } else {
-    result is none
-  }
+  claim is_skill(result, @mean_error(), @last_value_error())
 
-  baseline = try @last_value_error()
-  if baseline == 0.0 { return none }
-  1.0 - (try @mean_error()) / baseline
+  share_avoided(@mean_error(), @last_value_error())
+}
+
+// In how many trials the forecast was strictly better than repeating the last cycle.
+pub fn Record.cycle_wins(self) -> Int {
+  claim result
+    == @trials.count(trial => trial.cycle_errors is some(both) and both.forecast < both.last_cycle)
+
+  @cycle_errors().count(errors => errors.forecast < errors.last_cycle)
+}
+
+// In how many trials repeating the last cycle was strictly better than the forecast.
+pub fn Record.cycle_losses(self) -> Int {
+  claim result
+    == @trials.count(trial => trial.cycle_errors is some(both) and both.last_cycle < both.forecast)
+
+  @cycle_errors().count(errors => errors.forecast > errors.last_cycle)
+}
+
+// The forecasts' mean absolute error on just the readings that the last cycle could predict, or
+// none if there were no such readings.
+pub fn Record.cycle_mean_error(self) -> F64? {
+  claim is_mean(
+    result,
+    @cycle_judged().sum(both => both.forecast),
+    @cycle_judged().sum(both => both.readings),
+  )
+
+  @per_cycle_reading(errors => errors.forecast)
+}
+
+// The mean absolute error of repeating the last cycle, on the same readings.
+pub fn Record.last_cycle_error(self) -> F64? {
+  claim is_mean(
+    result,
+    @cycle_judged().sum(both => both.last_cycle),
+    @cycle_judged().sum(both => both.readings),
+  )
+
+  @per_cycle_reading(errors => errors.last_cycle)
+}
+
+// Like `skill`, but against repeating the last cycle.
+pub fn Record.cycle_skill(self) -> F64? {
+  claim is_skill(result, @cycle_mean_error(), @last_cycle_error())
+
+  share_avoided(@cycle_mean_error(), @last_cycle_error())
 }
 
 fn Record.errors(self) -> List<Errors> { @trials.filter_map(trial => trial.errors) }
 
+fn Record.cycle_errors(self) -> List<CycleErrors> {
+  @trials.filter_map(trial => trial.cycle_errors)
+}
+
 fn Record.per_reading(self, error: fn(Errors) -> F64) -> F64? {
   all = @errors()
-  readings = all.sum(errors => errors.readings)
-  if readings == 0 { none } else { all.sum(error) / F64(readings) }
+  mean_of(all.sum(error), all.sum(errors => errors.readings))
+}
+
+fn Record.per_cycle_reading(self, error: fn(CycleErrors) -> F64) -> F64? {
+  all = @cycle_errors()
+  mean_of(all.sum(error), all.sum(errors => errors.readings))
+}
+
+fn mean_of(total: F64, readings: Int) -> F64? {
+  if readings == 0 { none } else { total / F64(readings) }
+}
+
+fn share_avoided(ours: F64?, theirs: F64?) -> F64? {
+  baseline = try theirs
+  if baseline == 0.0 { return none }
+  1.0 - (try ours) / baseline
 }
 
 spec fn Record.judged(self) -> [Errors] { @trials.filter_map(trial => trial.errors) }
 
-// Both sides' totals are divided by the same count of readings.
-spec fn is_mean(mean: F64?, total: F64, record: Record) -> Bool {
-  readings = record.judged().sum(both => both.readings)
+spec fn Record.cycle_judged(self) -> [CycleErrors] {
+  @trials.filter_map(trial => trial.cycle_errors)
+}
+
+spec fn is_mean(mean: F64?, total: F64, readings: Int) -> Bool {
   if readings == 0 { return mean is none }
   Int.min_value() <= readings <= Int.max_value()
     and mean is some(value)
     and identical(value, total / F64(readings))
+}
+
+spec fn is_skill(skill: F64?, mean_error: F64?, rival_error: F64?) -> Bool {
+  if mean_error is some(ours) and rival_error is some(theirs) and theirs != 0.0 {
+    skill is some(share) and identical(share, 1.0 - ours / theirs)
+  } else {
+    skill is none
+  }
 }

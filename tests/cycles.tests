@@ -93,6 +93,10 @@ test "the backtests find the cycle that the series follows" {
   expect answer(report.outcome).0 == 10.0
   expect record.wins() == 6
   expect record.mean_error() == 0.0 and record.last_value_error() == 10.0
+
+  expect (record.cycle, record.cycle_wins(), record.cycle_losses()) == (6, 0, 0)
+  expect record.cycle_mean_error() == 0.0 and record.last_cycle_error() == 0.0
+  expect record.cycle_skill() is none
 }
 
 test "a tie goes to the cycle that's listed first" {
@@ -123,9 +127,17 @@ test "a step that it has nothing for is left out of its comparison alone" {
   expect trial.settings.cycle == 2 and record.cycle == 18
   expect trial.errors == Errors { readings: 3, forecast: 3.0, last_value: 29.0 }
   expect trial.cycle_errors == CycleErrors { readings: 2, forecast: 0.0, last_cycle: 36.0 }
+}
 
-  expect record_at_17(series, [2, 100]).trials[0].cycle_errors
+test "a rival that has nothing for any step gives no figures" {
+  var series = zigzag()
+  series[17] = 30.0
+  record = record_at_17(series, [2, 100])
+  expect record.trials[0].cycle_errors
     == CycleErrors { readings: 0, forecast: 0.0, last_cycle: 0.0 }
+  expect (record.cycle_wins(), record.cycle_losses()) == (0, 0)
+  expect record.cycle_mean_error() is none and record.last_cycle_error() is none
+  expect record.cycle_skill() is none
 }
 
 test "with no cycles given, the second rival is the last value" {

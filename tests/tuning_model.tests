@@ -42,10 +42,29 @@ fn check_figures(record: Record) {
   }
 }
 
+// So do the figures against the second rival.
+fn check_cycle_figures(record: Record) {
+  errors = record.trials.filter_map(trial => trial.cycle_errors)
+  expect record.answered() == errors.size
+  expect record.cycle_wins() == errors.count(both => both.last_cycle - both.forecast > 0.0)
+  expect record.cycle_losses() == errors.count(both => both.last_cycle - both.forecast < 0.0)
+
+  count = F64(errors.sum(both => both.readings))
+  ours = errors.sum(both => both.forecast)
+  theirs = errors.sum(both => both.last_cycle)
+  expect record.cycle_mean_error() == if count == 0.0 { none } else { ours / count }
+  expect record.last_cycle_error() == if count == 0.0 { none } else { theirs / count }
+  match record.cycle_skill() {
+    some(skill) => expect skill.is_near((theirs - ours) / theirs, 1e-9)
+    none => expect theirs == 0.0
+  }
+}
+
 fn checked_report(series: [F64], horizon: Int, context: [Channel], options: Options) -> Report {
   report = analogs.forecast(series, horizon, context, options)
   expect report == plain_backtests.report(series, horizon, context, options)
   check_figures(report.record)
+  check_cycle_figures(report.record)
   report
 }
 
