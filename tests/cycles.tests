@@ -1,6 +1,7 @@
 // Episodes from the same point in a cycle, and the record against repeating the last cycle.
 
 import analogs { Count, CycleErrors, Errors, LeadUp, Options, Outcome, Record, Settings }
+import random
 
 // 10, 20, 10, 20, 10, 0, over and over.
 fn sixes(size: Int) -> List<F64> {
@@ -149,4 +150,29 @@ test "with no cycles given, the second rival is the last value" {
   expect (report.settings.cycle, trial.settings.cycle, report.record.cycle) == (1, 1, 1)
   expect trial.errors == Errors { readings: 3, forecast: 3.0, last_value: 29.0 }
   expect trial.cycle_errors == CycleErrors { readings: 3, forecast: 3.0, last_cycle: 29.0 }
+}
+
+// Eight weeks of noisy hourly load, up to a Friday midnight. Nobody works at the weekend.
+fn hourly_load() -> List<F64> {
+  var rng = random.new(1)
+  List.filled_by(8 * 168, hour => {
+    is_working = hour / 24 % 7 >= 2 and 8 <= hour % 24 < 18
+    500.0 + (if is_working { 200.0 } else { 0.0 }) + 10.0 * rng.normal()
+  })
+}
+
+test "on Friday night, only a weekly cycle knows that Saturday is quiet" {
+  settings = Settings { lead_up: 24 }
+  expect analogs.forecast_with(hourly_load(), 24, settings) is :forecast(found)
+    and found.values[12] > 600.0
+  expect analogs.forecast_with(hourly_load(), 24, Settings { ..settings, cycle: 168 })
+      is :forecast(found)
+    and found.values.all(value => value < 550.0)
+}
+
+test "on weekly load, the week wins the backtests, and does better than copying last week" {
+  report =
+    analogs.forecast(hourly_load(), 24, options: Options { backtests: 14, cycles: [1, 24, 168] })
+  expect report.settings.cycle == 168 and report.record.cycle == 168
+  expect report.record.cycle_skill() is some(skill) and skill > 0.0
 }

@@ -1,8 +1,9 @@
 // The rules in NOTES.md, on generated input.
 
-import analogs { Channel, Forecast, Options, Outcome, Settings }
+import analogs { Channel, Count, Forecast, Options, Outcome, Settings }
 import random
 
+type Cycle = Int where 2 <= it <= 20
 type Horizon = Int where 1 <= it <= 3
 type Length = Int where 0 <= it <= 60
 
@@ -14,8 +15,14 @@ fn readings(seed: u64, size: Int) -> List<F64> {
   List.filled_by(size, _ => if rng.chance(0.08) { F64.nan() } else { F64(rng.below(4)) })
 }
 
-fn report_on(series: [F64], wind: [F64], horizon: Horizon) -> analogs.Report {
-  analogs.forecast(series, horizon, [Channel { name: "wind", values: wind }], options)
+fn report_on(
+  series: [F64],
+  wind: [F64],
+  horizon: Horizon,
+  cycles: [Count] = [1],
+) -> analogs.Report {
+  context = [Channel { name: "wind", values: wind }]
+  analogs.forecast(series, horizon, context, Options { ..options, cycles })
 }
 
 fn check_outcome(outcome: Outcome, series: [F64], horizon: Int, settings: Settings) {
@@ -26,6 +33,7 @@ fn check_outcome(outcome: Outcome, series: [F64], horizon: Int, settings: Settin
   for episode in forecast.episodes {
     expect episode.distance <= settings.max_distance
       and episode.end - episode.continues_at == horizon
+    expect episode.continues_at % settings.cycle == series.size % settings.cycle
     expect series[episode.continues_at..episode.end].all(reading => reading.is_finite())
     for at in episode.start..episode.end {
       expect not is_used[at]
@@ -54,8 +62,8 @@ fn check_blend(forecast: Forecast, series: [F64], horizon: Int) {
   }
 }
 
-fn check_report(series: [F64], wind: [F64], horizon: Horizon) {
-  report = report_on(series, wind, horizon)
+fn check_report(series: [F64], wind: [F64], horizon: Horizon, cycles: [Count] = [1]) {
+  report = report_on(series, wind, horizon, cycles)
   expect report.settings.max_distance == 0.5
   check_outcome(report.outcome, series, horizon, report.settings)
   for trial in report.record.trials {
@@ -64,6 +72,10 @@ fn check_report(series: [F64], wind: [F64], horizon: Horizon) {
     expect (trial.errors is none) == (trial.outcome is :declined(_))
     if trial.errors is some(both) {
       expect both.forecast.is_finite() and both.last_value.is_finite()
+      expect trial.cycle_errors is some(second)
+        and second.readings <= both.readings
+        and second.forecast <= both.forecast
+        and second.last_cycle.is_finite()
     }
   }
 }
@@ -76,22 +88,43 @@ test "every forecast and trial rests on sound episodes" (
   check_report(readings(seed, size), readings(u64(seed) + 1, size), horizon)
 }
 
+test "so do those with cycles" (seed: u32, size: Length, horizon: Horizon, cycle: Cycle) {
+  check_report(readings(seed, size), readings(u64(seed) + 1, size), horizon, [cycle, 3])
+}
+
 test "so do those of huge and tiny readings" (seed: u32, size: Length, horizon: Horizon) {
   extremes = [0.0, 5e-324, -1e-300, 1.0, 1e290, -1e290, F64.nan()]
   var rng = random.new(seed)
   series = List.filled_by(size, _ => extremes[rng.below(extremes.size)])
   check_report(series, series.reversed(), horizon)
+  check_report(series, series.reversed(), horizon, [2, 7])
 }
 
 test "rewriting the future changes no earlier trial" (seed: u32, cut: Length, horizon: Horizon) {
   series = readings(seed, cut + 6)
   wind = readings(u64(seed) + 1, cut + 6)
   future = readings(u64(seed) + 2, 6).map(reading => 1000.0 * reading)
-  trials = report_on(series, wind, horizon).record.trials
-  others = report_on(series[..cut] + future, wind[..cut] + future, horizon).record.trials
+  cycles: List<Count> = each([1], [2, 5])
+  trials = report_on(series, wind, horizon, cycles).record.trials
+  others = report_on(series[..cut] + future, wind[..cut] + future, horizon, cycles).record.trials
   for index, trial in trials {
     if trial.at > cut { continue }
     expect trial.settings == others[index].settings and trial.outcome == others[index].outcome
+  }
+}
+
+// The readings that it may know are 0 or missing, and each that it mustn't is 1.
+test "the second rival can't see past the forecast point" (seed: u32, cycle: Cycle) {
+  known = readings(seed, 80).map(reading => 0.0 * reading)
+  horizon = each(1, 3, 7)
+  report = analogs.forecast(known + List.filled(horizon, 1.0), horizon, options: Options {
+    ..options,
+    backtests: 1,
+    cycles: [1, cycle],
+  })
+
+  if report.record.trials[0].cycle_errors is some(both) {
+    expect both.last_cycle == F64(both.readings) and both.forecast == F64(both.readings)
   }
 }
 
@@ -119,6 +152,7 @@ test "the most extreme options and weights give sound episodes too" (
     context_weights: [extremes[rng.below(extremes.size)]],
     max_distance: extremes[rng.below(extremes.size)],
     backtests: [1, 1 << 56][rng.below(2)],
+    cycles: [1, [1, 2, 1 << 56][rng.below(3)]],
   })
 
   check_outcome(report.outcome, series, horizon, report.settings)
@@ -127,4 +161,5 @@ test "the most extreme options and weights give sound episodes too" (
   }
 
   expect not (report.record.skill() else 0.0).is_nan()
+  expect not (report.record.cycle_skill() else 0.0).is_nan()
 }
