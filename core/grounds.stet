@@ -133,3 +133,16 @@ pub spec fn first_with_gaps(context: [Channel], lead_up: Int) -> Channel? {
   )
   context[index]
 }
+
+// A history of the size that's asked for has room for an episode in step, and no shorter one does.
+pub proof fn needs_just_enough(series: [F64], lead_up: Size, horizon: Size, cycle: Count) {
+  spec spare = series.size - needs(lead_up, horizon, cycle)
+
+  claim if spare >= 0 and has_no_gap(series, 0, series.size) {
+    is_episode(series, lead_up, horizon, cycle, spare)
+  }
+
+  claim every start: Int {
+    if is_episode(series, lead_up, horizon, cycle, start) { start <= spare }
+  }
+}

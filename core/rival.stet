@@ -122,3 +122,26 @@ spec fn repeated(known: [F64], position: Int, cycle: Count) -> F64? {
   if position < known.size and not known[position].is_nan() { return known[position] }
   repeated(known, position - cycle, cycle)
 }
+
+// For a step after the known readings, that's the latest of them that was observed and lies a whole
+// number of cycles before the step. There's none only if none of them does.
+pub proof fn repeats_the_latest_in_step(known: [F64], position: Int, cycle: Count) {
+  claim if repeated(known, position, cycle) is some(repeat) {
+    any at in 0..known.size {
+      could_repeat(known, at, position, cycle)
+        and identical(repeat, known[at])
+        and every later in at + 1..known.size { not could_repeat(known, later, position, cycle) }
+    }
+  } else {
+    every at in 0..known.size { not could_repeat(known, at, position, cycle) }
+  }
+
+  if position >= 0 { repeats_the_latest_in_step(known, position - cycle, cycle) }
+}
+
+spec fn could_repeat(known: [F64], at: Int, position: Int, cycle: Count) -> Bool {
+  0 <= at < known.size
+    and at <= position
+    and (position - at) % cycle == 0
+    and not known[at].is_nan()
+}

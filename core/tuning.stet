@@ -38,9 +38,11 @@ pub fn Plan.new(horizon: Count, options: Options, has_context: Bool) -> Plan {
 
   lead_ups = if options.lead_ups.is_empty() { default_lead_ups(horizon) } else { options.lead_ups }
   context_weights: List<Weight> = if has_context { options.context_weights } else { [0.0] }
-  choices = lead_ups.flat_map(lead_up => options.cycles.flat_map(cycle => {
-    context_weights.flat_map(weight => choices_with(lead_up, cycle, weight, options))
-  }))
+  choices = lead_ups.flat_map(lead_up => {
+    options.cycles.flat_map(
+      cycle => choices_of_one_search(lead_up, cycle, context_weights, options)
+    )
+  })
 
   prove every settings: Settings {
     if options.offer(settings, horizon, has_context) {
@@ -51,8 +53,8 @@ pub fn Plan.new(horizon: Count, options: Options, has_context: Bool) -> Plan {
   prove every settings: Settings {
     every lead_up in lead_ups {
       every cycle in options.cycles {
-        every weight in context_weights {
-          if choices_with(lead_up, cycle, weight, options).has(settings) { choices.has(settings) }
+        if choices_of_one_search(lead_up, cycle, context_weights, options).has(settings) {
+          choices.has(settings)
         }
       }
     }
@@ -60,6 +62,25 @@ pub fn Plan.new(horizon: Count, options: Options, has_context: Bool) -> Plan {
 
   rival_cycle = options.cycles.max() else panic("the options have no cycles")
   Plan { horizon, backtests: options.backtests, choices, rival_cycle }
+}
+
+fn choices_of_one_search(
+  lead_up: LeadUp,
+  cycle: Count,
+  context_weights: [Weight],
+  options: Options,
+) -> List<Settings> {
+  claim every settings: Settings {
+    result.has(settings)
+      == (settings.lead_up == lead_up
+        and settings.cycle == cycle
+        and context_weights.has(settings.context_weight)
+        and options.max_episodes.has(settings.max_episodes)
+        and options.levels.has(settings.level)
+        and settings.max_distance == options.max_distance)
+  }
+
+  context_weights.flat_map(weight => choices_with(lead_up, cycle, weight, options))
 }
 
 fn choices_with(
