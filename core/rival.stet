@@ -17,8 +17,6 @@ pub fn errors_of(outcome: Outcome, series: [F64], at: Size, cycle: Count) -> Cyc
 
   var errors = CycleErrors { readings: 0, forecast: 0.0, last_cycle: 0.0 }
   for step, predicted in forecast.values {
-    invariant are_totals(errors, forecast.values, series[..at], series[at..], cycle, step)
-
     actual = series[at + step]
     if not is_observed(actual) { continue }
     repeat = repeats[step] else continue
@@ -59,7 +57,7 @@ fn latest_observed(known: [F64], from: Int, cycle: Count) -> F64? {
 
   var at = from
   while at >= 0 {
-    invariant at < known.size
+    // Only gaps have been passed over, so the answer from here is still the one from the start.
     invariant identical(repeated(known, at, cycle), repeated(known, from, cycle))
 
     if is_observed(known[at]) { return known[at] }

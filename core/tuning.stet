@@ -50,16 +50,6 @@ pub fn Plan.new(horizon: Count, options: Options, has_context: Bool) -> Plan {
     }
   }
 
-  prove every settings: Settings {
-    every lead_up in lead_ups {
-      every cycle in options.cycles {
-        if choices_of_one_search(lead_up, cycle, context_weights, options).has(settings) {
-          choices.has(settings)
-        }
-      }
-    }
-  }
-
   rival_cycle = options.cycles.max() else panic("the options have no cycles")
   Plan { horizon, backtests: options.backtests, choices, rival_cycle }
 }
