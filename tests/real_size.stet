@@ -1,7 +1,7 @@
-// Runs calls of the sizes that README.md times, with the default options, against the plain models.
-// test/real_size.sh builds and runs it.
+// Runs calls of the sizes that README.md times, with the default options and then with a weekly
+// cycle, against the plain models. test/real_size.sh builds and runs it.
 
-import analogs { Channel, Options, Report }
+import analogs { Channel, Count, Options }
 import math { tau }
 import random
 import ./plain
@@ -18,7 +18,10 @@ fn readings(size: Int, day: Int, growth: F64, edit rng: random.Rng) -> List<F64>
   })
 }
 
-fn check(report: Report, series: [F64], horizon: Int, context: [Channel]) {
+// The cycles are listed shortest first.
+fn check(series: [F64], horizon: Int, context: [Channel], cycles: [Count]) {
+  options = Options { cycles }
+  report = analogs.forecast(series, horizon, context, options)
   wanted = plain.outcome(series, horizon, report.settings, context)
   if wanted is :declined(_) or not plain.agree(report.outcome, wanted) {
     fail Mismatch { part: "the forecast", readings: series.size }
@@ -26,11 +29,18 @@ fn check(report: Report, series: [F64], horizon: Int, context: [Channel]) {
 
   replayed = List.filled_by(30, index => {
     at = series.size - (index + 1) * horizon
-    plain_backtests.trial(series, horizon, context, report.record.trials[index].settings, at, 1)
+    settings = report.record.trials[index].settings
+    plain_backtests.trial(series, horizon, context, settings, at, cycles[cycles.size - 1])
   })
 
   if report.record.trials != replayed or report.record.wins() < 25 {
     fail Mismatch { part: "the record", readings: series.size }
+  }
+
+  // Replaying every choice by itself would take minutes on the longer series.
+  if series.size == 8760
+      and report.settings != plain_backtests.best_settings(series, horizon, context, options) {
+    fail Mismatch { part: "the settings", readings: series.size }
   }
 }
 
@@ -45,13 +55,9 @@ fn main() {
       Channel { name: "sun", values: sun, weight: 0.5 },
     ]
 
-    report = analogs.forecast(series, horizon, context)
-    check(report, series, horizon, context)
+    check(series, horizon, context, [1])
 
-    // Replaying every choice by itself would take minutes on the longer series.
-    if size == 8760
-        and report.settings != plain_backtests.best_settings(series, horizon, context, Options {}) {
-      fail Mismatch { part: "the settings", readings: size }
-    }
+    // Each cycle takes its own search, so the longer series try just the week.
+    check(series, horizon, context, if size == 8760 { [1, 24, 168] } else { [7 * horizon] })
   }
 }
