@@ -15,8 +15,7 @@ None.
 
 ## Other rules
 - Whole episodes mustn't overlap, lead-up and continuation together. They also end before the recent lead-up begins.
-- An episode that's out of step never displaces one that's in step, gives a refusal its nearest distance, or counts as complete. The usual deviations still come from the whole history.
-- Settings need a history of the lead-up, plus the smallest multiple of the cycle that's at least the lead-up plus the horizon. A refusal for too little history gives that figure.
+- The usual deviations come from the whole history, and not just from the episodes in step.
 - A channel value that was never seen before doesn't itself cause a refusal. A channel that had always been 0 takes its usual deviation from the new value, however large.
 - More than half of the recent lead-up has to be observed, in the series and in each channel that has any weight. An episode's lead-up needs a reading wherever the recent one has one.
 - Episodes are picked nearest first, and the later wins a tie. One is enough, and then the range has no width.
@@ -26,8 +25,8 @@ None.
 - If the winning settings decline, no others are tried.
 - Without channels, the reported context weight is 0.
 - "The last value" is the last one observed. Missing readings count in neither side's error.
-- The second rival uses the longest cycle in the options for every trial, whichever won, and even if the history is shorter than that. It plays no part in choosing the settings.
-- A step counts on neither side of the comparison with the second rival if its own reading is missing, or the rival has none for it. A trial in which no step counts is neither a win nor a loss.
+- The second rival keeps the longest cycle even if the history is shorter than that.
+- A trial in which no step counts is neither a win nor a loss.
 - A trial that had too little history counts as declined.
 - A poor record doesn't cause a refusal.
 - If several reasons to decline apply, the first of these is given: too little history, recent gaps in the series, and recent gaps in the first channel that has them.

@@ -43,6 +43,7 @@ The backtests try every combination of the lists in `analogs.Options`. Give one 
 | `context_weights` | `[1.0, 0.1, 0.0]` | How much context counts. Leave out 0 to insist on it |
 | `max_distance` | `0.5` | What's close enough. It's never tuned |
 | `backtests` | `30` | How many earlier points are tried, one horizon apart |
+| `cycles` | `[1]` | Episodes come from a whole number of these ago, in readings. See Cycles |
 
 `forecast_with(series, horizon, settings, context)` skips the backtests and returns just the outcome. Use it to reuse `report.settings` as new readings arrive.
 
@@ -55,6 +56,38 @@ Both fail with `InvalidInput` if a channel has the wrong size, or a reading is i
 
 `report.record` replays the whole method, including its choice of settings, at earlier points. It has those `trials`, and sums them up in `answered()`, `declined()`, `wins()`, `losses()`, `mean_error()`, `last_value_error()` and `skill()`. A skill of 1 is perfect, and below 0 you'd have done better to repeat the last value.
 
+## Cycles
+Friday night looks like Thursday night, but Saturday isn't like Friday. Give a cycle, such as 168 for a week of hours, to get episodes from the same hour of the week.
+
+```stet
+import local/analogs
+import random
+
+fn main() {
+  // Eight weeks of noisy hourly load, from a Saturday to a Friday. It's higher in working hours.
+  var rng = random.new(1)
+  load = List.filled_by(8 * 168, hour => {
+    is_working = hour / 24 % 7 >= 2 and 8 <= hour % 24 < 18
+    500.0 + (if is_working { 200.0 } else { 0.0 }) + 10.0 * rng.normal()
+  })
+
+  report = analogs.forecast(load, 24, options: analogs.Options { cycles: [1, 24, 168] })
+  if report.outcome is :forecast(forecast) {
+    noon = forecast.values[12].round()
+    Console.print("Saturday noon: {noon}, with a cycle of {report.settings.cycle}")
+  }
+
+  record = report.record
+  Console.print("Against last week: won {record.cycle_wins()}, lost {record.cycle_losses()}")
+}
+```
+
+An episode is *in step* if its continuation starts a whole number of cycles before the forecast point, and no others are considered. So a refusal speaks only of episodes in step. With a cycle of 1, they all are. The backtests choose among the cycles as they do the other settings, against the last value, so give just one to insist on it. Settings need a history of the lead-up, plus the smallest multiple of the cycle that's at least the lead-up plus the horizon.
+
+**Cycles count readings, and not clock time.** So a change of clocks puts older episodes an hour out.
+
+The record has a second rival, which repeats the last cycle. That's the longest in the options, whichever won, and `record.cycle` gives it. For each step, the rival predicts the latest observed reading that lies before the forecast point and a whole number of cycles before that step. A step counts on neither side if its reading is missing, or the rival has none. Each answered trial has `cycle_errors`, with the count of `readings` compared and the total errors of the `forecast` and the `last_cycle`. The record sums them up in `cycle_wins()`, `cycle_losses()`, `cycle_mean_error()`, `last_cycle_error()` and `cycle_skill()`. Compare `last_cycle_error()` with `cycle_mean_error()`, since `mean_error()` may cover more readings.
+
 ## Distance
 Two lead-ups' distance is the root mean square of their differences, once their means are removed. It's measured in standard deviations of the recent lead-up, or of a typical one if that's larger. So 0 is the same shape, and unrelated stretches are around 1.4 apart. Each channel then adds its weighted mean squared difference to the squared distance, in units of its own usual deviation and with no mean removed.
 
@@ -65,17 +98,18 @@ The default limit leaves room for noisy data. If your trials' episodes are usual
 - **A forecast may go below zero,** even if the series can't. Episodes are moved to the present level by adding a constant, never by a ratio.
 
 ## Speed
-Time grows with readings × lead-up × backtests, and the default lead-ups grow with the horizon. In bench/main.stet, a day ahead takes 0.04 s from a year of hourly readings, and 1.6 s from a year of five-minute ones. 24 steps from a million readings take 6 s. A context channel doubles these, and asking for thousands of episodes takes a few times as long.
+Time grows with readings × lead-up × backtests, and the default lead-ups grow with the horizon. In bench/main.stet, a day ahead takes 0.04 s from a year of hourly readings, and 1.6 s from a year of five-minute ones. 24 steps from a million readings take 6 s. A context channel doubles these, each further cycle adds up to as much again, and asking for thousands of episodes takes a few times as long.
 
 ## What's proved
 For every call that returns, in its outcome and in each trial of its record:
 - **No hindsight.** A trial has just the settings and outcome that you'd get by cutting the series and its channels off at that point and calling `forecast` (proved.stet). The backtests that rank the settings make their forecasts without their held-back readings too.
-- **Sound episodes.** They don't overlap each other or the recent lead-up, and each has a whole horizon of observed readings as its continuation. There's at least one, and none is farther than `max_distance` (core/promises.stet).
-- **The nearest episodes.** They're listed nearest first. Any other that's close enough overlaps a better one, or else better ones took every place (core/grounds.stet).
+- **Sound episodes.** They're in step, by the cycle in the settings shown. They don't overlap each other or the recent lead-up, and each has a whole horizon of observed readings as its continuation. There's at least one, and none is farther than `max_distance` (core/promises.stet).
+- **The nearest episodes.** They're listed nearest first. Any other that's in step and close enough overlaps a better one, or else better ones took every place (core/grounds.stet).
 - **True distances.** Each is just what core/formula.stet gives, in floating point, with every channel that has any weight. The proof takes the usual deviations, which distances are divided by, from the code.
-- **No needless refusal.** With the settings that it reports, a call declines only if the history is too short, too many recent readings are missing, or no episode is close enough. It gives the first of those that applies, with the true count of readings needed, channel or nearest distance. It asks for more history only if every combination of the options needs that much.
+- **No needless refusal.** With the settings that it reports, a call declines only if the history is too short, too many recent readings are missing, or no episode in step is close enough. It gives the first of those that applies, with the true count of readings needed, channel or nearest distance. It asks for more history only if every combination of the options needs that much.
 - **The range.** `low` and `high` are the lowest and highest of the shifted episodes. Each value lies between them, and is the episodes' weighted sum, moved into that range if it fell outside. This takes the shifts and weights as they're shown.
 - **A fair record.** It has a trial at every forecast point, up to `backtests`, whether it declined or not. A trial's two errors are those of its forecast and of the last observed value, on the same observed readings. The record's counts, mean errors and skill follow from its trials.
+- **A fair second rival.** Its cycle is the longest in the options. It predicts as Cycles says, from just the readings before the forecast point. Its errors and the forecast's are added up over the same steps, which are all those that have both an observed reading and a prediction (core/rival.stet). The record's figures against it follow from the trials.
 - **The best settings.** The choices are just the combinations of the options. Of those that the history is long enough for, and that answered often enough, the one that saved the most error wins, provided that no total overflows into a NaN. The backtests share work among the choices, but each one's outcome keeps the rules above on episodes, distances, refusals and the range.
 - **Invalid input.** A call fails only for the invalid input above, and always does for that.
 
@@ -89,4 +123,4 @@ These are only tested:
 - The wording of refusals and errors, and that time keeps in step with the readings.
 - That valid input causes no panic. A horizon or an option outside its type's range does panic, so check one from outside with `Count.of(n)` or the like.
 
-The tests compare whole outcomes and reports with two plain models, tests/plain.stet and tests/plain_backtests.stet. Generated calls have up to three channels, and outcomes are compared on up to 5,000 readings, with lead-ups of up to 600. test/real_size.sh checks the forecast and the record's errors at each of the sizes under Speed, and the choice of settings at the smallest. All of the data is synthetic.
+The tests compare whole outcomes and reports with two plain models, tests/plain.stet and tests/plain_backtests.stet. Generated calls have up to three channels, and outcomes are compared on up to 5,000 readings, with lead-ups of up to 600. test/real_size.sh checks the forecast and the record's errors at each of the sizes under Speed, with and without a weekly cycle, and the choice of settings at the smallest. All of the data is synthetic.
