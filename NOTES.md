@@ -12,12 +12,18 @@ None.
 6. The record compares the forecast and the repeated last value on the same readings, and hides no refusal.
 7. Every episode that I'm shown is in step with its forecast point, by the cycle shown, and keeps all the other rules for episodes. In step means that its continuation starts a whole number of cycles before that point.
 8. The second rival, which repeats the last cycle, never uses a reading that wasn't known at the forecast point, and is judged on the same readings as the forecast.
+9. A bridged value lies between the two readings on either side of its gap, or equals one of them.
+10. No part of a gap that's longer than I allowed is ever bridged.
 
 ## Other rules
 - Whole episodes mustn't overlap, lead-up and continuation together. They also end before the recent lead-up begins.
+- A gap is a whole run of missing readings. It's bridged by a straight line if it's no longer than `max_gap`, which is 0 by default and never tuned, and has an observed reading on each side. Each channel is bridged from its own readings.
+- Bridged values count in distances, usual deviations and shifts. They aren't observed, so they're never part of a continuation (rule 3), and the record neither scores them nor gives them to a rival.
+- A backtest bridges only the gaps that had closed before its forecast point (rule 1).
+- A gap at the end of an episode's lead-up is bridged to the first reading of its continuation.
 - The usual deviations come from the whole history, and not just from the episodes in step.
 - A channel value that was never seen before doesn't itself cause a refusal. A channel that had always been 0 takes its usual deviation from the new value, however large.
-- More than half of the recent lead-up has to be observed, in the series and in each channel that has any weight. An episode's lead-up needs a reading wherever the recent one has one.
+- More than half of the recent lead-up has to be observed or bridged, in the series and in each channel that has any weight. An episode's lead-up needs a value, observed or bridged, wherever the recent one has either. So bridging a recent gap rules out an episode that has a longer gap in that place.
 - Episodes are picked nearest first, and the later wins a tie. One is enough, and then the range has no width.
 - An episode's weight is in proportion to 1 / (distance + 0.05).
 - The settings that saved the most absolute error against the last value win, and a refusal saves none. They must have answered at least half as many backtests as any others. Settings that need more history than there is can't win, unless all do. Then those that need least are reported.
