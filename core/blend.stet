@@ -30,8 +30,10 @@ pub data Episode {
 // shifted episodes, which isn't a confidence interval. The episodes are listed nearest first.
 pub data Forecast { values: List<F64>, low: List<F64>, high: List<F64>, episodes: List<Episode> }
 
+// Levels are compared in `bridged`, which is the series with any short gaps filled.
 pub fn of(
   series: [F64],
+  bridged: [F64],
   chosen: [Candidate],
   lead_up: Size,
   horizon: Size,
@@ -49,7 +51,7 @@ pub fn of(
       and episode.end == episode.continues_at + horizon
   }
 
-  combine(series, describe(series, chosen, lead_up, horizon, level), horizon)
+  combine(series, describe(bridged, chosen, lead_up, horizon, level), horizon)
 }
 
 fn describe(

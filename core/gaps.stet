@@ -1,9 +1,36 @@
 // Bridges short runs of missing readings with a straight line.
 
-import ./history { is_observed }
+import ./history { Channel, History, is_observed }
+
+// Holds the values for a history whose short gaps are bridged. They're only for matching: whatever
+// has to be observed comes from the original.
+pub type Bridged { original: History, copies: Copies? }
+
+data Copies { series: List<F64>, channels: List<List<F64>> }
+
+// Pass just what was known at the forecast point, or a line could lead to a later reading.
+pub fn Bridged.new(original: History, max_gap: Size) -> Bridged {
+  // Copying every reading for each backtest would slow down calls that bridge nothing.
+  if max_gap == 0 { return Bridged { original, copies: none } }
+
+  series = bridge(original.series, max_gap)
+  channels = original.context.map(channel => bridge(channel.values, max_gap))
+  Bridged { original, copies: Copies { series, channels } }
+}
+
+pub fn Bridged.history(self) -> History {
+  copies = @copies else return @original
+  History {
+    series: copies.series,
+    context: List.filled_by(copies.channels.size, index => Channel {
+      ..@original.context[index],
+      values: copies.channels[index],
+    }),
+  }
+}
 
 // Fills each gap that has a reading on both sides, and is no longer than `max_gap`.
-pub fn bridge(readings: [F64], max_gap: Size) -> List<F64> {
+fn bridge(readings: [F64], max_gap: Size) -> List<F64> {
   var values = copy readings
   var latest: Size? = none
   for after, reading in readings {

@@ -1,6 +1,7 @@
 // One forecast, from one history and one choice of settings.
 
 import ./blend { Episode, Forecast, Level }
+import ./gaps { Bridged }
 import ./grounds
 import ./history { History, Weight }
 import ./promises
@@ -22,6 +23,8 @@ pub data Settings {
   // An episode has to continue a whole number of cycles before the forecast point. It's a count of
   // readings, such as 168 for a week of hours.
   cycle: Count = 1,
+  // For matching, a run of up to this many missing readings is bridged with a straight line.
+  max_gap: Size = 0,
 }
 
 pub type Outcome = forecast(Forecast) | declined(Refusal)
@@ -30,16 +33,20 @@ pub fn outcome(history: History, horizon: Count, settings: Settings) -> Outcome 
   claim promises.are_kept(result, history.series, horizon, settings)
   claim grounds.justify(result, history, horizon, settings)
 
-  Settings { lead_up, max_episodes, level, context_weight, max_distance, cycle } = settings
+  Settings { lead_up, max_episodes, level, context_weight, max_distance, cycle, max_gap } = settings
+  bridged = Bridged.new(history, max_gap)
+  matched = bridged.history()
   chosen = {
-    found = Search.new(history, horizon, lead_up, cycle)
-    proof search.lists_every_episode(found, history, lead_up, horizon, cycle, context_weight)
+    found = Search.new(matched, history.series, horizon, lead_up, cycle)
+    proof search.lists_every_episode(
+      found, matched, history.series, lead_up, horizon, cycle, context_weight,
+    )
     found.nearest(context_weight, max_episodes, max_distance)
   } catch refusal {
     return :declined(refusal)
   }
 
-  forecast = blend.of(history.series, chosen, lead_up, horizon, level)
+  forecast = blend.of(history.series, matched.series, chosen, lead_up, horizon, level)
   proof episodes_stand_for_picks(chosen, forecast.episodes, lead_up + horizon, max_episodes)
   :forecast(forecast)
 }
@@ -49,12 +56,14 @@ pub fn outcomes(history: History, horizon: Count, choices: [Settings]) -> List<O
   claim are_sound(result, history, horizon, choices)
 
   var all = List<Outcome>()
-  groups = choices.chunks_by(settings => (settings.lead_up, settings.cycle))
+  groups = choices.chunks_by(settings => (settings.lead_up, settings.cycle, settings.max_gap))
   for done, group in groups {
     invariant all.size <= choices.size and are_sound(all, history, horizon, choices[..all.size])
     invariant identical(
       groups[done..],
-      choices[all.size..].chunks_by(settings => (settings.lead_up, settings.cycle)),
+      choices[all.size..].chunks_by(
+        settings => (settings.lead_up, settings.cycle, settings.max_gap)
+      ),
     )
 
     all.append(outcomes_of_one_search(history, horizon, group))
@@ -63,15 +72,25 @@ pub fn outcomes(history: History, horizon: Count, choices: [Settings]) -> List<O
   all
 }
 
-// These choices have the same lead-up and cycle, so one search serves them all.
+// These choices have the same lead-up, cycle and longest gap, so one search serves them all.
 fn outcomes_of_one_search(history: History, horizon: Count, group: [Settings]) -> List<Outcome> {
   proved require group.size > 0 and every settings in group {
-    settings.lead_up == group[0].lead_up and settings.cycle == group[0].cycle
+    settings.lead_up == group[0].lead_up
+      and settings.cycle == group[0].cycle
+      and settings.max_gap == group[0].max_gap
   }
 
   claim are_sound(result, history, horizon, group)
 
-  found = Search.new(history, horizon, group[0].lead_up, group[0].cycle) catch refusal {
+  bridged = Bridged.new(history, group[0].max_gap)
+  matched = bridged.history()
+  found = Search.new(
+    matched,
+    history.series,
+    horizon,
+    group[0].lead_up,
+    group[0].cycle,
+  ) catch refusal {
     return List.filled(group.size, Outcome.declined(refusal))
   }
 
@@ -84,7 +103,7 @@ fn outcomes_of_one_search(history: History, horizon: Count, group: [Settings]) -
       group[all.size..].chunks_by(settings => (settings.context_weight, settings.max_distance)),
     )
 
-    all.append(outcomes_from(found, history, horizon, alike))
+    all.append(outcomes_from(found, history, matched, horizon, alike))
   }
 
   all
@@ -95,25 +114,27 @@ fn outcomes_of_one_search(history: History, horizon: Count, group: [Settings]) -
 fn outcomes_from(
   found: Search,
   history: History,
+  matched: History,
   horizon: Count,
   alike: [Settings],
 ) -> List<Outcome> {
   proved require alike.size > 0 and every settings in alike {
     settings.lead_up == alike[0].lead_up
       and settings.cycle == alike[0].cycle
+      and settings.max_gap == alike[0].max_gap
       and settings.context_weight == alike[0].context_weight
       and settings.max_distance == alike[0].max_distance
   }
 
-  proved require found.is_of(history, alike[0].lead_up, horizon, alike[0].cycle)
+  proved require found.is_of(matched, history.series, alike[0].lead_up, horizon, alike[0].cycle)
   proved require history.series.size >= grounds.needs(alike[0].lead_up, horizon, alike[0].cycle)
-    and not grounds.has_recent_gaps(history.series, alike[0].lead_up)
+    and not grounds.has_recent_gaps(matched.series, alike[0].lead_up)
 
   claim are_sound(result, history, horizon, alike)
 
   widest = alike.max_by(settings => settings.max_episodes) else panic("a group has no choices")
   proof search.lists_every_episode(
-    found, history, widest.lead_up, horizon, widest.cycle, widest.context_weight,
+    found, matched, history.series, widest.lead_up, horizon, widest.cycle, widest.context_weight,
   )
   nearest = found.nearest(
     widest.context_weight, widest.max_episodes, widest.max_distance,
@@ -123,7 +144,8 @@ fn outcomes_from(
 
   alike.map(settings => {
     chosen = nearest.first_items(settings.max_episodes)
-    forecast = blend.of(history.series, chosen, settings.lead_up, horizon, settings.level)
+    forecast =
+      blend.of(history.series, matched.series, chosen, settings.lead_up, horizon, settings.level)
     proof selection.fewer_picks(
       nearest,
       settings.lead_up + horizon,

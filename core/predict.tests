@@ -15,6 +15,7 @@ test "shared work gives each choice the outcome that it would get alone" (seed: 
     context_weight: F64(rng.below(2)),
     max_distance: [0.2, 0.8][rng.below(2)],
     cycle: [1, 1, 3, 70][rng.below(4)],
+    max_gap: [0, 0, 1, 2][rng.below(4)],
   })
 
   expect outcomes(history, 2, choices) == choices.map(settings => outcome(history, 2, settings))

@@ -50,14 +50,23 @@ pub type Search {
   unusable_channel: Text?,
 }
 
-pub fn Search.new(history: History, horizon: Count, lead_up: LeadUp, cycle: Count) -> Search
-    fails Refusal {
+// Lead-ups are compared in `history`, whose gaps may be bridged. Continuations have to be whole in
+// `observed`, which is its series as the caller gave it.
+pub fn Search.new(
+  history: History,
+  observed: [F64],
+  horizon: Count,
+  lead_up: LeadUp,
+  cycle: Count,
+) -> Search fails Refusal {
+  proved require observed.size == history.series.size
+
   claim if history.series.size < needs(lead_up, horizon, cycle) {
     fails :too_little_history(needed) and needed == needs(lead_up, horizon, cycle)
   } else if has_recent_gaps(history.series, lead_up) {
     fails :recent_gaps(none)
   } else {
-    succeeds and result.is_of(history, lead_up, horizon, cycle)
+    succeeds and result.is_of(history, observed, lead_up, horizon, cycle)
   }
 
   series = history.series
@@ -68,7 +77,7 @@ pub fn Search.new(history: History, horizon: Count, lead_up: LeadUp, cycle: Coun
   count = series.size - needed + 1
   shapes = distance.of_shapes(series, lead_up, count)
   contexts = context_distances(history.context, lead_up, count)
-  stretches = usable_starts(series, lead_up, horizon, cycle, count)
+  stretches = usable_starts(observed, lead_up, horizon, cycle, count)
     .map(start => Stretch { start, shape: shapes[start], context: contexts[start] })
 
   Search {
@@ -232,12 +241,19 @@ spec fn names(name: Text?, channel: Channel?) -> Bool {
 }
 
 // It has every possible episode and no others, each with the parts of its true distance.
-pub spec fn Search.is_of(self, history: History, lead_up: Int, horizon: Int, cycle: Count) -> Bool {
+pub spec fn Search.is_of(
+  self,
+  history: History,
+  observed: [F64],
+  lead_up: Int,
+  horizon: Int,
+  cycle: Count,
+) -> Bool {
   series = history.series
   @episode_length == lead_up + horizon
     and names(@unusable_channel, grounds.first_with_gaps(history.context, lead_up))
     and (every stretch in @stretches {
-      is_episode(series, lead_up, horizon, cycle, stretch.start)
+      is_episode(observed, lead_up, horizon, cycle, stretch.start)
         and identical(stretch.shape, formula.shape_square(series, lead_up, stretch.start))
         and identical(
           stretch.context,
@@ -245,7 +261,7 @@ pub spec fn Search.is_of(self, history: History, lead_up: Int, horizon: Int, cyc
         )
     })
     and every start in 0..series.size {
-      if is_episode(series, lead_up, horizon, cycle, start) {
+      if is_episode(observed, lead_up, horizon, cycle, start) {
         any stretch in @stretches { stretch.start == start }
       }
     }
@@ -255,17 +271,18 @@ pub spec fn Search.is_of(self, history: History, lead_up: Int, horizon: Int, cyc
 pub proof fn lists_every_episode(
   search: Search,
   history: History,
+  observed: [F64],
   lead_up: Int,
   horizon: Int,
   cycle: Count,
   context_weight: Weight,
 ) {
-  require search.is_of(history, lead_up, horizon, cycle)
+  require search.is_of(history, observed, lead_up, horizon, cycle)
 
   spec all = search.candidates(context_weight)
 
   claim every candidate in all {
-    is_episode(history.series, lead_up, horizon, cycle, candidate.start)
+    is_episode(observed, lead_up, horizon, cycle, candidate.start)
       and identical(
         candidate.distance,
         formula.distance(history, lead_up, context_weight, candidate.start),
@@ -273,7 +290,7 @@ pub proof fn lists_every_episode(
   }
 
   claim every start in 0..history.series.size {
-    if is_episode(history.series, lead_up, horizon, cycle, start) {
+    if is_episode(observed, lead_up, horizon, cycle, start) {
       any candidate in all { candidate.start == start }
     }
   }

@@ -104,7 +104,7 @@ fn choices_with(
 
 // Whether these settings are one of the combinations that the options ask for.
 pub spec fn Options.offer(self, settings: Settings, horizon: Int, has_context: Bool) -> Bool {
-  Settings { lead_up, max_episodes, level, context_weight, max_distance, cycle } = settings
+  Settings { lead_up, max_episodes, level, context_weight, max_distance, cycle, .. } = settings
   (if @lead_ups.is_empty() { is_default(lead_up, horizon) } else { @lead_ups.has(lead_up) })
     and @cycles.has(cycle)
     and @max_episodes.has(max_episodes)

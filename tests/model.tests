@@ -5,6 +5,7 @@ import random
 import ./plain
 
 type Cycle = Int where 2 <= it <= 30
+type MaxGap = Int where 1 <= it <= 5
 type Small = Int where 2 <= it <= 6
 
 fn wave(edit rng: random.Rng, size: Int, missing: F64) -> List<F64> {
@@ -29,12 +30,19 @@ fn channel_values(edit rng: random.Rng, size: Int) -> List<F64> {
 
 fn checked_outcome(series: [F64], horizon: Int, settings: Settings, context: [Channel]) -> Outcome {
   outcome = analogs.forecast_with(series, horizon, settings, context)
-  expect plain.agree(outcome, plain.outcome(series, horizon, settings, context))
+
+  // Two lead-ups on the same bridged line have the same shape, so rounding may put either first.
+  favored = match outcome {
+    :forecast(found) if settings.max_gap > 0 => found.episodes.map(episode => episode.start)
+    else => []
+  }
+
+  expect plain.agree(outcome, plain.outcome(series, horizon, settings, context, favored))
   outcome
 }
 
 // Checks a call with up to three channels, in which every size, weight and setting is drawn.
-fn check_drawn_call(seed: u64, cycle: Count = 1) -> Outcome {
+fn check_drawn_call(seed: u64, cycle: Count = 1, max_gap: Size = 0) -> Outcome {
   var rng = random.new(seed)
   size = rng.below(90)
   series = wave(edit rng, size, one_of(edit rng, [0.0, 0.05, 0.3]))
@@ -53,6 +61,7 @@ fn check_drawn_call(seed: u64, cycle: Count = 1) -> Outcome {
     context_weight: one_of(edit rng, [0.0, 0.03, 0.2, 1.0]),
     max_distance: one_of(edit rng, [0.0, 0.3, 0.5, 1.0, 100.0]),
     cycle,
+    max_gap,
   }
 
   checked_outcome(series, rng.between(1, 6), settings, context)
@@ -77,6 +86,15 @@ test "any call gives the model's forecast, or the model's refusal" (seed: u64) {
 }
 
 test "so does any call with a cycle" (seed: u64, cycle: Cycle) { _ = check_drawn_call(seed, cycle) }
+
+test "so does any call that bridges gaps" (seed: u64, max_gap: MaxGap) {
+  _ = check_drawn_call(seed, each(1, 3), max_gap)
+}
+
+test "bridging changes the outcome of many drawn calls" {
+  seeds = List.filled_by(1000, seed => u64(seed))
+  expect seeds.count(seed => check_drawn_call(seed, 1, 2) != check_drawn_call(seed)) >= 300
+}
 
 test "the drawn calls meet every kind of outcome" {
   // A longer cycle leaves fewer episodes, so it takes more calls to find blends.

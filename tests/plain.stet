@@ -3,20 +3,34 @@
 
 import analogs { Channel, Episode, Forecast, Outcome, Settings }
 
-// What `analogs.forecast_with` should return, apart from rounding.
-pub fn outcome(series: [F64], horizon: Int, settings: Settings, context: [Channel]) -> Outcome {
+// What `analogs.forecast_with` should return, apart from rounding. An episode whose start is in
+// `favored` beats any other that only rounding could tell it from.
+pub fn outcome(
+  series: [F64],
+  horizon: Int,
+  settings: Settings,
+  context: [Channel],
+  favored: [Int] = [],
+) -> Outcome {
   lead_up = settings.lead_up
   needed = readings_needed(settings, horizon)
   if series.size < needed { return :declined(:too_little_history(needed)) }
-  if has_recent_gaps(series, lead_up) { return :declined(:recent_gaps(none)) }
+  joined = bridged(series, settings.max_gap)
+  if has_recent_gaps(joined, lead_up) { return :declined(:recent_gaps(none)) }
 
-  channels = context.filter(channel => channel.weight > 0.0 and settings.context_weight > 0.0)
+  weighted = context.filter(channel => channel.weight > 0.0 and settings.context_weight > 0.0)
+  lines = weighted.map(channel => bridged(channel.values, settings.max_gap))
+  channels =
+    List.filled_by(lines.size, index => Channel { ..weighted[index], values: lines[index] })
   for channel in channels {
     if has_recent_gaps(channel.values, lead_up) { return :declined(:recent_gaps(channel.name)) }
   }
 
-  ranked = complete_episodes(series, horizon, settings, channels)
-    .sorted_by(episode => (episode.distance, -episode.start))
+  ranked = complete_episodes(series, joined, horizon, settings, channels).sorted_by(episode => {
+    edge = if favored.has(episode.start) { 1e-12 } else { 0.0 }
+    (episode.distance - edge, -episode.start)
+  })
+
   nearest = ranked.first() else return :declined(:no_complete_episode)
   if nearest.distance > settings.max_distance { return :declined(:nothing_close(nearest.distance)) }
 
@@ -62,20 +76,36 @@ pub fn readings_needed(settings: Settings, horizon: Int) -> Int {
   settings.lead_up + span
 }
 
+// From each missing reading, this looks both ways for the ends of its gap.
+fn bridged(values: [F64], max_gap: Int) -> List<F64> {
+  List.filled_by(values.size, at => {
+    if not values[at].is_nan() { return values[at] }
+    var first = at, last = at
+    while first > 0 and values[first - 1].is_nan() { first -= 1 }
+    while last < values.size - 1 and values[last + 1].is_nan() { last += 1 }
+
+    length = last - first + 1
+    if length > max_gap or first == 0 or last == values.size - 1 { return F64.nan() }
+    slope = (values[last + 1] - values[first - 1]) / F64(length + 1)
+    values[last + 1] - slope * F64(last + 1 - at)
+  })
+}
+
 fn has_recent_gaps(values: [F64], lead_up: Int) -> Bool {
   2 * present(values.last_items(lead_up)).size <= lead_up
 }
 
 // Every episode that's in step and lacks no reading that it needs. The weights don't add up to 1
-// yet.
+// yet. `joined` and the channels have their short gaps bridged.
 fn complete_episodes(
   series: [F64],
+  joined: [F64],
   horizon: Int,
   settings: Settings,
   channels: [Channel],
 ) -> List<Episode> {
   lead_up = settings.lead_up
-  unit = series_scale(series, lead_up)
+  unit = series_scale(joined, lead_up)
   channel_units = channels.map(channel => channel_scale(channel.values))
 
   var episodes = List<Episode>()
@@ -83,7 +113,7 @@ fn complete_episodes(
     (continues_at, end) = (start + lead_up, start + lead_up + horizon)
     if continues_at % settings.cycle != series.size % settings.cycle { continue }
 
-    gaps = differences(series, start, lead_up)
+    gaps = differences(joined, start, lead_up)
     channel_gaps = channels.map(channel => differences(channel.values, start, lead_up))
     if has_gap(series[continues_at..end]) or has_gap(gaps) or channel_gaps.any(has_gap) { continue }
 
