@@ -23,6 +23,8 @@ pub data Options {
   backtests: Count = 30,
   // Each is a count of readings, such as 168 for a week of hours.
   cycles: List<Count> = [1],
+  // The longest run of missing readings to bridge with a straight line. It's never tuned.
+  max_gap: Size = 0,
 } where max_episodes.size > 0 and levels.size > 0 and context_weights.size > 0 and cycles.size > 0
 
 // All that's decided before any reading is looked at.
@@ -67,7 +69,8 @@ fn choices_of_one_search(
         and context_weights.has(settings.context_weight)
         and options.max_episodes.has(settings.max_episodes)
         and options.levels.has(settings.level)
-        and settings.max_distance == options.max_distance)
+        and settings.max_distance == options.max_distance
+        and settings.max_gap == options.max_gap)
   }
 
   context_weights.flat_map(weight => choices_with(lead_up, cycle, weight, options))
@@ -86,7 +89,8 @@ fn choices_with(
         and settings.context_weight == context_weight
         and options.max_episodes.has(settings.max_episodes)
         and options.levels.has(settings.level)
-        and settings.max_distance == options.max_distance)
+        and settings.max_distance == options.max_distance
+        and settings.max_gap == options.max_gap)
   }
 
   max_distance = options.max_distance
@@ -98,19 +102,21 @@ fn choices_with(
       context_weight,
       max_distance,
       cycle,
+      max_gap: options.max_gap,
     })
   })
 }
 
 // Whether these settings are one of the combinations that the options ask for.
 pub spec fn Options.offer(self, settings: Settings, horizon: Int, has_context: Bool) -> Bool {
-  Settings { lead_up, max_episodes, level, context_weight, max_distance, cycle, .. } = settings
+  Settings { lead_up, max_episodes, level, context_weight, max_distance, cycle, max_gap } = settings
   (if @lead_ups.is_empty() { is_default(lead_up, horizon) } else { @lead_ups.has(lead_up) })
     and @cycles.has(cycle)
     and @max_episodes.has(max_episodes)
     and @levels.has(level)
     and (if has_context { @context_weights.has(context_weight) } else { context_weight == 0.0 })
     and max_distance == @max_distance
+    and max_gap == @max_gap
 }
 
 pub spec fn Options.has_longest_cycle(self, cycle: Count) -> Bool {

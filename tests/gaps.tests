@@ -1,6 +1,7 @@
 // Short gaps that are bridged with a straight line.
 
-import analogs { Channel, Episode, Outcome, Settings }
+import analogs { Channel, Episode, Errors, Options, Outcome, Report, Settings }
+import random
 
 const fixed = Settings { lead_up: 4, max_episodes: 1 }
 
@@ -92,4 +93,81 @@ test "a bridged value in the recent lead-up needs a counterpart in the episode" 
   series = "_ 3 6 9 17 _ 23 26 29"
   expect up_to(0, series) is :forecast(_)
   expect up_to(1, series) == :declined(:no_complete_episode)
+}
+
+// The settings are the fixed ones, and there's one trial, at the last reading.
+const one_backtest = Options {
+  lead_ups: [4],
+  max_episodes: [1],
+  levels: [:mean],
+  context_weights: [1.0],
+  backtests: 1,
+}
+
+fn report_up_to(max_gap: Size, series: Str, context: [Channel] = []) -> Report {
+  analogs.forecast(readings(series), 1, context, Options { ..one_backtest, max_gap })
+}
+
+test "trials bridge gaps too, and their settings and the report's say so" {
+  series = "0 _ 6 9 5 20 23 26 29 26"
+  expect analogs.forecast(readings(series), 1, options: one_backtest).record.trials is [declined]
+    and declined.at == 9
+    and declined.outcome is :declined(_)
+
+  report = report_up_to(1, series)
+  trial = report.record.trials[0]
+  expect trial.at == 9 and answer(trial.outcome) == exact_match()
+  expect trial.errors == Errors { readings: 1, forecast: 1.0, last_value: 3.0 }
+  expect trial.settings.max_gap == 1 and report.settings.max_gap == 1
+}
+
+test "a trial doesn't bridge a gap that was still open at its forecast point" {
+  trial = report_up_to(1, "0 3 6 9 5 20 23 26 _ 1000").record.trials[0]
+  expect answer(trial.outcome) == exact_match()
+
+  // The last value is still the last one that was observed.
+  expect trial.errors == Errors { readings: 1, forecast: 975.0, last_value: 974.0 }
+}
+
+test "nor does it bridge such a gap in a channel" {
+  wind = readings("1 2 3 4 0 1 2 3 _ 1000")
+  report = report_up_to(1, "0 3 6 9 5 20 23 26 29 26", [Channel { name: "wind", values: wind }])
+  expect answer(report.record.trials[0].outcome) == exact_match()
+}
+
+test "a bridged value isn't scored" {
+  options = Options { ..one_backtest, backtests: 2, max_gap: 1 }
+  trial =
+    analogs.forecast(readings("0 3 6 9 5 20 23 26 29 _ 40"), 1, options: options).record.trials[1]
+  expect answer(trial.outcome) == exact_match()
+  expect trial.errors is some(both) and both.readings == 0
+  expect trial.cycle_errors is some(second) and second.readings == 0
+}
+
+test "the second rival doesn't repeat a bridged value" {
+  // It goes back past the gap at 7 to the 20 at 5, where the line would have given it 26.
+  options = Options { ..one_backtest, cycles: [1, 2], max_gap: 1 }
+  trial =
+    analogs.forecast(readings("0 3 6 9 5 20 23 _ 29 26"), 1, options: options).record.trials[0]
+  expect trial.cycle_errors is some(both) and both.last_cycle == 6.0
+}
+
+test "on twelve weeks of load with 5% missing, only gaps in continuations still cause refusals" {
+  var rng = random.new(1)
+  load = List.filled_by(12 * 168, hour => {
+    is_working = hour / 24 % 7 >= 2 and 8 <= hour % 24 < 18
+    reading = 500.0 + (if is_working { 200.0 } else { 0.0 }) + 10.0 * rng.normal()
+    if rng.chance(0.05) { F64.nan() } else { reading }
+  })
+
+  options = Options { cycles: [168] }
+  before = analogs.forecast(load, 24, options: options).record
+  after = analogs.forecast(load, 24, options: Options { ..options, max_gap: 3 }).record
+  expect (before.declined(), after.declined()) == (6, 2)
+
+  for trial in after.trials.filter(trial => trial.outcome is :declined(_)) {
+    for weeks in 1..=trial.at / 168 {
+      expect load[trial.at - 168 * weeks..][..24].any(reading => reading.is_nan())
+    }
+  }
 }

@@ -108,10 +108,10 @@ fn combinations(horizon: Int, options: Options, has_context: Bool) -> List<Setti
   ]
   lead_ups = if options.lead_ups.is_empty() { usual } else { options.lead_ups }
   weights: List<Weight> = if has_context { options.context_weights } else { [0.0] }
-  max_distance = options.max_distance
+  Options { max_distance, max_gap, .. } = options
   lead_ups.flat_map(lead_up => options.cycles.flat_map(cycle => weights.flat_map(context_weight => {
     options.max_episodes.flat_map(max_episodes => options.levels.map(level => {
-      Settings { lead_up, max_episodes, level, context_weight, max_distance, cycle }
+      Settings { lead_up, max_episodes, level, context_weight, max_distance, cycle, max_gap }
     }))
   })))
 }

@@ -20,9 +20,10 @@ fn report_on(
   wind: [F64],
   horizon: Horizon,
   cycles: [Count] = [1],
+  max_gap: Size = 0,
 ) -> analogs.Report {
   context = [Channel { name: "wind", values: wind }]
-  analogs.forecast(series, horizon, context, Options { ..options, cycles })
+  analogs.forecast(series, horizon, context, Options { ..options, cycles, max_gap })
 }
 
 fn check_outcome(outcome: Outcome, series: [F64], horizon: Int, settings: Settings) {
@@ -62,12 +63,18 @@ fn check_blend(forecast: Forecast, series: [F64], horizon: Int) {
   }
 }
 
-fn check_report(series: [F64], wind: [F64], horizon: Horizon, cycles: [Count] = [1]) {
-  report = report_on(series, wind, horizon, cycles)
-  expect report.settings.max_distance == 0.5
+fn check_report(
+  series: [F64],
+  wind: [F64],
+  horizon: Horizon,
+  cycles: [Count] = [1],
+  max_gap: Size = 0,
+) {
+  report = report_on(series, wind, horizon, cycles, max_gap)
+  expect report.settings.max_distance == 0.5 and report.settings.max_gap == max_gap
   check_outcome(report.outcome, series, horizon, report.settings)
   for trial in report.record.trials {
-    expect trial.settings.max_distance == 0.5
+    expect trial.settings.max_distance == 0.5 and trial.settings.max_gap == max_gap
     check_outcome(trial.outcome, series[..trial.at], horizon, trial.settings)
     expect (trial.errors is none) == (trial.outcome is :declined(_))
     if trial.errors is some(both) {
@@ -92,12 +99,23 @@ test "so do those with cycles" (seed: u32, size: Length, horizon: Horizon, cycle
   check_report(readings(seed, size), readings(u64(seed) + 1, size), horizon, [cycle, 3])
 }
 
+test "so do those that bridge gaps" (seed: u32, size: Length, horizon: Horizon) {
+  check_report(
+    readings(seed, size),
+    readings(u64(seed) + 1, size),
+    horizon,
+    [1, 3],
+    each(1, 1 << 56),
+  )
+}
+
 test "so do those of huge and tiny readings" (seed: u32, size: Length, horizon: Horizon) {
   extremes = [0.0, 5e-324, -1e-300, 1.0, 1e290, -1e290, F64.nan()]
   var rng = random.new(seed)
   series = List.filled_by(size, _ => extremes[rng.below(extremes.size)])
   check_report(series, series.reversed(), horizon)
   check_report(series, series.reversed(), horizon, [2, 7])
+  check_report(series, series.reversed(), horizon, max_gap: 3)
 }
 
 test "rewriting the future changes no earlier trial" (seed: u32, cut: Length, horizon: Horizon) {
@@ -105,8 +123,10 @@ test "rewriting the future changes no earlier trial" (seed: u32, cut: Length, ho
   wind = readings(u64(seed) + 1, cut + 6)
   future = readings(u64(seed) + 2, 6).map(reading => 1000.0 * reading)
   cycles: List<Count> = each([1], [2, 5])
-  trials = report_on(series, wind, horizon, cycles).record.trials
-  others = report_on(series[..cut] + future, wind[..cut] + future, horizon, cycles).record.trials
+  max_gap = each(0, 2)
+  trials = report_on(series, wind, horizon, cycles, max_gap).record.trials
+  others =
+    report_on(series[..cut] + future, wind[..cut] + future, horizon, cycles, max_gap).record.trials
   for index, trial in trials {
     if trial.at > cut { continue }
     expect trial.settings == others[index].settings and trial.outcome == others[index].outcome

@@ -68,8 +68,8 @@ fn checked_report(series: [F64], horizon: Int, context: [Channel], options: Opti
   report
 }
 
-// Checks a call in which every size and option is drawn, apart from the cycles.
-fn check_drawn_call(edit rng: random.Rng, tried: [Count]) {
+// Checks a call in which every size and option is drawn, apart from the cycles and the longest gap.
+fn check_drawn_call(edit rng: random.Rng, tried: [Count], max_gap: Size = 0) {
   size = rng.below(70)
   series = readings(edit rng, size)
   values = List.filled_by(rng.below(3), _ => readings(edit rng, size))
@@ -82,6 +82,7 @@ fn check_drawn_call(edit rng: random.Rng, tried: [Count]) {
     max_distance: [0.2, 0.5, 2.0][rng.below(3)],
     backtests: rng.between(1, 5),
     cycles: tried,
+    max_gap,
   }
 
   _ = checked_report(series, rng.between(1, 4), context, options)
@@ -96,6 +97,12 @@ test "so does any call with cycles" (seed: u64) {
   var rng = random.new(seed)
   tried = some_of(edit rng, cycles)
   check_drawn_call(edit rng, tried)
+}
+
+test "so does any call that bridges gaps" (seed: u64) {
+  var rng = random.new(seed)
+  tried = some_of(edit rng, cycles)
+  check_drawn_call(edit rng, tried + [1], max_gap: each(1, 3))
 }
 
 test "so does one with the default lists" {
@@ -134,4 +141,5 @@ expect Options {} == Options {
   max_distance: 0.5,
   backtests: 30,
   cycles: [1],
+  max_gap: 0,
 }
