@@ -52,11 +52,16 @@ pub fn forecast(
     promises.are_kept(result.outcome, series, horizon, result.settings)
   }
 
-  claim if succeeds { result.settings.max_distance == options.max_distance }
+  claim if succeeds {
+    result.settings.max_distance == options.max_distance
+      and result.settings.max_gap == options.max_gap
+  }
+
   claim if succeeds {
     every trial in result.record.trials {
       0 <= trial.at <= series.size - horizon
         and trial.settings.max_distance == options.max_distance
+        and trial.settings.max_gap == options.max_gap
         and promises.are_kept(trial.outcome, series[..trial.at], horizon, trial.settings)
     }
   }

@@ -3,40 +3,58 @@
 import ./blend { Episode }
 import ./formula
 import ./history { Channel, History }
+import ./lines
 import ./predict { Outcome, Settings }
 import ./search { Count }
 
 pub spec fn justify(outcome: Outcome, history: History, horizon: Int, settings: Settings) -> Bool {
+  justify_by(
+    outcome,
+    history.series,
+    lines.bridged_history(history, settings.max_gap),
+    horizon,
+    settings,
+  )
+}
+
+// Continuations come from `series` as it was observed. All else is judged by `matched`, in which
+// short gaps are bridged.
+spec fn justify_by(
+  outcome: Outcome,
+  series: [F64],
+  matched: History,
+  horizon: Int,
+  settings: Settings,
+) -> Bool {
   Settings { lead_up, context_weight, max_distance, cycle, .. } = settings
-  series = history.series
   if series.size < needs(lead_up, horizon, cycle) {
     return outcome is :declined(:too_little_history(needed))
       and needed == needs(lead_up, horizon, cycle)
   }
 
-  if has_recent_gaps(series, lead_up) { return outcome is :declined(:recent_gaps(none)) }
-  if context_weight > 0.0 and first_with_gaps(history.context, lead_up) is some(channel) {
+  if has_recent_gaps(matched.series, lead_up) { return outcome is :declined(:recent_gaps(none)) }
+  if context_weight > 0.0 and first_with_gaps(matched.context, lead_up) is some(channel) {
     return outcome is :declined(:recent_gaps(some(name))) and name == channel.name
   }
 
   match outcome {
-    :forecast(forecast) => are_nearest(forecast.episodes, history, horizon, settings)
+    :forecast(forecast) => are_nearest(forecast.episodes, series, matched, horizon, settings)
 
     // A distance is a NaN if the lead-up lacks a reading that the recent one has.
     :declined(:no_complete_episode) => every start in 0..series.size {
       if is_episode(series, lead_up, horizon, cycle, start) {
-        distance(history, settings, start).is_nan()
+        distance(matched, settings, start).is_nan()
       }
     }
 
     :declined(:nothing_close(nearest)) => nearest > max_distance
       and (any start in 0..series.size {
         is_episode(series, lead_up, horizon, cycle, start)
-          and distance(history, settings, start) == nearest
+          and distance(matched, settings, start) == nearest
       })
       and every start in 0..series.size {
         if is_episode(series, lead_up, horizon, cycle, start) {
-          not distance(history, settings, start) < nearest
+          not distance(matched, settings, start) < nearest
         }
       }
 
@@ -60,17 +78,18 @@ pub spec fn needs(lead_up: Int, horizon: Int, cycle: Count) -> Int {
 // overlaps a better one, or else better ones took every place.
 spec fn are_nearest(
   episodes: [Episode],
-  history: History,
+  series: [F64],
+  matched: History,
   horizon: Int,
   settings: Settings,
 ) -> Bool {
   (every rank, episode in episodes {
-    episode.distance == distance(history, settings, episode.start)
+    episode.distance == distance(matched, settings, episode.start)
       and every better in 0..rank { precedes(episodes[better], episode.start, episode.distance) }
   })
-    and every start in 0..history.series.size {
-      how_far = distance(history, settings, start)
-      if is_episode(history.series, settings.lead_up, horizon, settings.cycle, start)
+    and every start in 0..series.size {
+      how_far = distance(matched, settings, start)
+      if is_episode(series, settings.lead_up, horizon, settings.cycle, start)
           and how_far <= settings.max_distance {
         is_accounted_for(
           start,

@@ -4,6 +4,7 @@ import ./blend { Episode, Forecast, Level }
 import ./gaps { Bridged }
 import ./grounds
 import ./history { History, Weight }
+import ./lines
 import ./promises
 import ./search { Count, LeadUp, Refusal, Search }
 import ./selection { Candidate }
@@ -126,6 +127,7 @@ fn outcomes_from(
       and settings.max_distance == alike[0].max_distance
   }
 
+  proved require identical(matched, lines.bridged_history(history, alike[0].max_gap))
   proved require found.is_of(matched, history.series, alike[0].lead_up, horizon, alike[0].cycle)
   proved require history.series.size >= grounds.needs(alike[0].lead_up, horizon, alike[0].cycle)
     and not grounds.has_recent_gaps(matched.series, alike[0].lead_up)
