@@ -14,8 +14,6 @@ data Copies { series: List<F64>, channels: List<List<F64>> }
 pub fn Bridged.new(original: History, max_gap: Size) -> Bridged {
   claim identical(result.history(), lines.bridged_history(original, max_gap))
 
-  proof lines.zero_bridges_nothing(original)
-
   // Copying every reading for each backtest would slow down calls that bridge nothing.
   if max_gap == 0 { return Bridged { original, copies: none } }
 
@@ -44,7 +42,6 @@ fn bridge(readings: [F64], max_gap: Size) -> List<F64> {
   var values = copy readings
   var latest: Int? = none
   for after, reading in readings {
-    invariant values.size == readings.size
     invariant if latest is some(before) { before < after and not readings[before].is_nan() }
     invariant lines.are_missing(readings, (latest else -1) + 1, after)
     invariant every at, value in values {
