@@ -34,3 +34,12 @@ test "a long series is forecast in time, with no limit on episodes or their dist
   // An episode covers three readings, and rules out at most five starts.
   expect report.outcome is :forecast(forecast) and forecast.episodes.size >= size / 10
 }
+
+test "a gap that's nearly as long as the series is bridged in time, or left in time" {
+  series = [0.0] + List.filled(size, F64.nan()) + List.filled_by(4, at => F64(size + 1 + at))
+  settings = analogs.Settings { lead_up: 3, max_gap: each(size - 1, size) }
+  match analogs.forecast_with(series, 1, settings) {
+    :forecast(forecast) => expect settings.max_gap == size and forecast.values == [F64(size + 5)]
+    :declined(reason) => expect settings.max_gap < size and reason == :no_complete_episode
+  }
+}
