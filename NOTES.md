@@ -17,9 +17,6 @@ None.
 
 ## Other rules
 - Whole episodes mustn't overlap, lead-up and continuation together. They also end before the recent lead-up begins.
-- A gap is a whole run of missing readings. It's bridged by a straight line if it's no longer than `max_gap`, which is 0 by default and never tuned, and has an observed reading on each side. Each channel is bridged from its own readings.
-- Bridged values count in distances, usual deviations and shifts. They aren't observed, so they're never part of a continuation (rule 3), and the record neither scores them nor gives them to a rival.
-- A backtest bridges only the gaps that had closed before its forecast point (rule 1).
 - A gap at the end of an episode's lead-up is bridged to the first reading of its continuation.
 - The usual deviations come from the whole history, and not just from the episodes in step.
 - A channel value that was never seen before doesn't itself cause a refusal. A channel that had always been 0 takes its usual deviation from the new value, however large.

@@ -44,6 +44,7 @@ The backtests try every combination of the lists in `analogs.Options`. Give one 
 | `max_distance` | `0.5` | What's close enough. It's never tuned |
 | `backtests` | `30` | How many earlier points are tried, one horizon apart |
 | `cycles` | `[1]` | Episodes come from a whole number of these ago, in readings. See Cycles |
+| `max_gap` | `0` | The longest gap to bridge, in readings. It's never tuned. See Gaps |
 
 `forecast_with(series, horizon, settings, context)` skips the backtests and returns just the outcome. Use it to reuse `report.settings` as new readings arrive.
 
@@ -88,6 +89,22 @@ An episode is *in step* if its continuation starts a whole number of cycles befo
 
 The record has a second rival, which repeats the last cycle. That's the longest in the options, whichever won, and `record.cycle` gives it. For each step, the rival predicts the latest observed reading that lies before the forecast point and a whole number of cycles before that step. A step counts on neither side if its reading is missing, or the rival has none. Each answered trial has `cycle_errors`, with the count of `readings` compared and the total errors of the `forecast` and the `last_cycle`. The record sums them up in `cycle_wins()`, `cycle_losses()`, `cycle_mean_error()`, `last_cycle_error()` and `cycle_skill()`. Compare `last_cycle_error()` with `cycle_mean_error()`, since `mean_error()` may cover more readings.
 
+## Gaps
+One dropped reading can cost the best match. Set `max_gap`, in the options or the settings, to join the dots across gaps of up to that many readings:
+
+```stet
+report = analogs.forecast(load, 24, options: analogs.Options { max_gap: 2 })
+```
+
+A gap is a whole run of missing readings, even where only part of it lies in a lead-up. It's bridged if it's no longer than `max_gap` and has an observed reading on each side, and its values are then evenly spaced on the straight line between those two. A longer gap stays missing, and so does one at either end of the series. Each channel is bridged in the same way, from its own readings.
+
+**A line cuts off any peak within the gap, and gives an on-or-off channel values in between,** such as 0.5 for a holiday flag. So keep `max_gap` shorter than the events that you care about.
+
+In matching, a bridged value is as good as any other. It counts in distances, usual deviations and shifts, and toward the more than half of the recent lead-up that has to be there. But it isn't an observed reading:
+- An episode's continuation still has to be fully observed, so a call can still decline with `:no_complete_episode`.
+- The record doesn't score a bridged value, and neither rival repeats one.
+- A backtest doesn't bridge a gap that was still open at its forecast point.
+
 ## Distance
 Two lead-ups' distance is the root mean square of their differences, once their means are removed. It's measured in standard deviations of the recent lead-up, or of a typical one if that's larger. So 0 is the same shape, and unrelated stretches are around 1.4 apart. Each channel then adds its weighted mean squared difference to the squared distance, in units of its own usual deviation and with no mean removed.
 
@@ -98,12 +115,13 @@ The default limit leaves room for noisy data. If your trials' episodes are usual
 - **A forecast may go below zero,** even if the series can't. Episodes are moved to the present level by adding a constant, never by a ratio.
 
 ## Speed
-Time grows with readings × lead-up × backtests, and the default lead-ups grow with the horizon. In bench/main.stet, a day ahead takes 0.04 s from a year of hourly readings, and 1.6 s from a year of five-minute ones. 24 steps from a million readings take 6 s. A context channel doubles these, each further cycle adds up to as much again, and asking for thousands of episodes takes a few times as long.
+Time grows with readings × lead-up × backtests, and the default lead-ups grow with the horizon. In bench/main.stet, a day ahead takes 0.04 s from a year of hourly readings, and 1.6 s from a year of five-minute ones. 24 steps from a million readings take 6 s. A context channel doubles these, each further cycle adds up to as much again, and asking for thousands of episodes takes a few times as long. Bridging gaps adds up to about a third.
 
 ## What's proved
 For every call that returns, in its outcome and in each trial of its record:
 - **No hindsight.** A trial has just the settings and outcome that you'd get by cutting the series and its channels off at that point and calling `forecast` (proved.stet). The backtests that rank the settings make their forecasts without their held-back readings too.
 - **Sound episodes.** They're in step, by the cycle in the settings shown. They don't overlap each other or the recent lead-up, and each has a whole horizon of observed readings as its continuation. There's at least one, and none is farther than `max_distance` (core/promises.stet).
+- **Honest bridges.** A gap is bridged just as Gaps says, in the series and in each channel. Each bridged value lies between the readings on either side of its gap, or equals one of them. No part of a gap that's longer than `max_gap`, or at either end, is bridged, and no observed reading is changed (core/lines.stet). The settings shown have the `max_gap` that you gave. The distances and refusals below go by those bridged values.
 - **The nearest episodes.** They're listed nearest first. Any other that's in step and close enough overlaps a better one, or else better ones took every place (core/grounds.stet).
 - **True distances.** Each is just what core/formula.stet gives, in floating point, with every channel that has any weight. The proof takes the usual deviations, which distances are divided by, from the code.
 - **No needless refusal.** With the settings that it reports, a call declines only if the history is too short, too many recent readings are missing, or no episode in step is close enough. It gives the first of those that applies, with the true count of readings needed, channel or nearest distance. It asks for more history only if every combination of the options needs that much.
@@ -116,11 +134,12 @@ For every call that returns, in its outcome and in each trial of its record:
 That a blend doesn't overflow into a NaN is checked on every call, which would panic if it did. The limit on readings is there to prevent that.
 
 These are only tested:
-- The usual deviations, and each episode's shift and weight, in the backtests too.
+- The usual deviations, and each episode's shift and weight, in the backtests too. That includes the part that bridged values play in a shift.
+- That rounding leaves bridged values evenly spaced.
 - That rounding doesn't spoil a distance or a shift, and that the formula gives no distance just where a lead-up lacks a reading. `:no_complete_episode` rests on that.
 - That a tie between settings goes to the options that are listed first.
 - That no total of errors overflows.
 - The wording of refusals and errors, and that time keeps in step with the readings.
 - That valid input causes no panic. A horizon or an option outside its type's range does panic, so check one from outside with `Count.of(n)` or the like.
 
-The tests compare whole outcomes and reports with two plain models, tests/plain.stet and tests/plain_backtests.stet. Generated calls have up to three channels, and outcomes are compared on up to 5,000 readings, with lead-ups of up to 600. test/real_size.sh checks the forecast and the record's errors at each of the sizes under Speed, with and without a weekly cycle, and the choice of settings at the smallest. All of the data is synthetic.
+The tests compare whole outcomes and reports with two plain models, tests/plain.stet and tests/plain_backtests.stet. Generated calls have up to three channels, and outcomes are compared on up to 5,000 readings, with lead-ups of up to 600. test/real_size.sh checks the forecast and the record's errors at each of the sizes under Speed, with and without a weekly cycle, and the choice of settings at the smallest. test/real_size_gaps.sh does the same with bridged gaps and no cycle. All of the data is synthetic.
