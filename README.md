@@ -118,28 +118,32 @@ The default limit leaves room for noisy data. If your trials' episodes are usual
 Time grows with readings × lead-up × backtests, and the default lead-ups grow with the horizon. In bench/main.stet, a day ahead takes 0.04 s from a year of hourly readings, and 1.6 s from a year of five-minute ones. 24 steps from a million readings take 6 s. A context channel doubles these, each further cycle adds up to as much again, and asking for thousands of episodes takes a few times as long. Bridging gaps adds up to about a third.
 
 ## What's proved
-For every call that returns, in its outcome and in each trial of its record:
-- **No hindsight.** A trial has just the settings and outcome that you'd get by cutting the series and its channels off at that point and calling `forecast` (proved.stet). The backtests that rank the settings make their forecasts without their held-back readings too.
-- **Sound episodes.** They're in step, by the cycle in the settings shown. They don't overlap each other or the recent lead-up, and each has a whole horizon of observed readings as its continuation. There's at least one, and none is farther than `max_distance` (core/promises.stet).
-- **Honest bridges.** A gap is bridged just as Gaps says, in the series and in each channel. Each bridged value lies between the readings on either side of its gap, or equals one of them. No part of a gap that's longer than `max_gap`, or at either end, is bridged, and no observed reading is changed (core/lines.stet). The settings shown have the `max_gap` that you gave. The distances and refusals below go by those bridged values.
-- **The nearest episodes.** They're listed nearest first. Any other that's in step and close enough overlaps a better one, or else better ones took every place (core/grounds.stet).
-- **True distances.** Each is just what core/formula.stet gives, in floating point, with every channel that has any weight. The proof takes the usual deviations, which distances are divided by, from the code.
-- **No needless refusal.** With the settings that it reports, a call declines only if the history is too short, too many recent readings are missing, or no episode in step is close enough. It gives the first of those that applies, with the true count of readings needed, channel or nearest distance. It asks for more history only if every combination of the options needs that much.
-- **The range.** `low` and `high` are the lowest and highest of the shifted episodes. Each value lies between them, and is the episodes' weighted sum, moved into that range if it fell outside. This takes the shifts and weights as they're shown.
+These hold for every call that returns, both in its outcome and in each trial of its record:
+- **No hindsight.** A trial has the same settings and outcome that you'd get by cutting the series and its channels off at that point and calling `forecast` (proved.stet). The backtests that choose the settings don't see the readings that they forecast, either.
+- **Sound episodes.** A forecast has at least one episode, and none is farther than `max_distance`. They're in step, by the cycle in the settings shown. They don't overlap each other or the recent lead-up, and each one's continuation is a whole horizon of observed readings (core/promises.stet).
+- **Honest bridges.** In the series and in each channel, a gap is bridged if it's no longer than your `max_gap` and has a reading on each side. No part of any other gap is, and no observed reading is changed. Each bridged value lies between the readings on either side of its gap, or equals one of them (core/lines.stet). Distances and refusals use those values.
+- **The nearest episodes.** Each distance is what core/formula.stet gives, counting every channel that has any weight. Episodes are listed nearest first. One that's in step, complete and close enough is left out only if it overlaps a better one that was chosen, or better ones took every place (core/grounds.stet).
+- **A reason for every refusal.** A call declines only if, with the settings that it reports, the history is too short, too many recent readings are missing, or no complete episode in step is close enough. It gives the first of those that applies, with the count of readings needed, the channel or the nearest distance. Other settings might have answered, but it asks for more history only if every combination of the options needs at least that much.
+- **The range.** `low` and `high` are the lowest and highest of the episodes, once they're shifted as shown. Each value is their sum by the weights shown, moved into that range if it fell outside.
 - **A fair record.** It has a trial at every forecast point, up to `backtests`, whether it declined or not. A trial's two errors are those of its forecast and of the last observed value, on the same observed readings. The record's counts, mean errors and skill follow from its trials.
 - **A fair second rival.** Its cycle is the longest in the options. It predicts as Cycles says, from just the readings before the forecast point. Its errors and the forecast's are added up over the same steps, which are all those that have both an observed reading and a prediction (core/rival.stet). The record's figures against it follow from the trials.
-- **The best settings.** The choices are just the combinations of the options. Of those that the history is long enough for, and that answered often enough, the one that saved the most error wins, provided that no total overflows into a NaN. The backtests share work among the choices, but each one's outcome keeps the rules above on episodes, distances, refusals and the range.
+- **The best settings.** Every combination of the options is tried, and the one that saved the most error against the last value wins. To compete, it has to fit the history, and to have answered at least half as many backtests as any other that fits. Those backtests keep the rules above on episodes, refusals and the range.
 - **Invalid input.** A call fails only for the invalid input above, and always does for that.
 
-That a blend doesn't overflow into a NaN is checked on every call, which would panic if it did. The limit on readings is there to prevent that.
+The proofs take distances and errors as the package computes them. That leaves two gaps, and REVIEWS.md has examples of both:
+- **It isn't proved that "close" means alike.** Distances are divided by the usual deviations, which are only tested. If a channel is off most of the time, slight noise in its off readings makes similar days look far apart. The call may then decline, or ignore the context.
+- **Rounding can decide a tie,** between episodes or between settings, even if the readings are whole numbers. It can also rule out an episode that's exactly at `max_distance`.
+
+Every call checks that its blend hasn't overflowed into a NaN, and would panic if it had. The limit on readings is there to prevent that.
 
 These are only tested:
-- The usual deviations, and each episode's shift and weight, in the backtests too. That includes the part that bridged values play in a shift.
-- That rounding leaves bridged values evenly spaced.
-- That rounding doesn't spoil a distance or a shift, and that the formula gives no distance just where a lead-up lacks a reading. `:no_complete_episode` rests on that.
-- That a tie between settings goes to the options that are listed first.
-- That no total of errors overflows.
-- The wording of refusals and errors, and that time keeps in step with the readings.
+- Each episode's shift and weight, including the part that bridged values play in a shift.
+- That bridged values are evenly spaced after rounding.
+- That rounding changes a distance or a shift only slightly.
+- That `:no_complete_episode` is given only when every episode in step lacks a reading that it needs.
+- That if settings have the very same total, those listed first in the options win.
+- That no total of errors overflows. The proof of the best settings assumes that no total is a NaN.
+- The wording of refusals and errors, and that time grows in proportion to the number of readings.
 - That valid input causes no panic. A horizon or an option outside its type's range does panic, so check one from outside with `Count.of(n)` or the like.
 
 The tests compare whole outcomes and reports with two plain models, tests/plain.stet and tests/plain_backtests.stet. Generated calls have up to three channels, and outcomes are compared on up to 5,000 readings, with lead-ups of up to 600. test/real_size.sh checks the forecast and the record's errors at each of the sizes under Speed, with and without a weekly cycle, and the choice of settings at the smallest. test/real_size_gaps.sh does the same with bridged gaps and no cycle. All of the data is synthetic.
