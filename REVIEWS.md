@@ -40,3 +40,34 @@ The owner has already chosen to keep these three, which still happen:
 - A stuck meter is a precedent. With lead-up 4, the series 0, 0, 0, 0, 500, 503, 499, 505, 498, 502, 500, 500, 500, 500 gives 1,000.
 - A forecast can go below zero. With lead-up 4, the series 19, 16, 13, 10, 2, 9, 6, 3, 0 gives -8.
 - If a useful channel has been silent for two days, a day-ahead call declines, though the options include a context weight of 0.
+
+## 2027-01-08, a second review, of 2bbab0c
+Two more bugs were found. The code hasn't changed, so bugs 1 to 3 are still open, and the numbers carry on from them. Bug 4 is the worst of the five, since it gives a wrong forecast that looks certain.
+
+### What I tried
+The first review checked that the code follows its rules. This one asked whether the rules give sensible answers where the truth is known. The calls came from a separate project, which added the package as README.md says.
+- Random bursts, on-or-off machines, stepped prices, slow walks in whole numbers, holiday flags and lone spikes.
+- 1,500 reports with gaps, outages, cycles and two channels, each made again with one change. Scaling by 1,024, swapping the channels, adding one of no weight and repeating an option changed no forecast. Negating the series differed only by rounding, which twice decided between settings (bug 2). Each forecast could be rebuilt from its episodes, and `forecast_with` gave the same outcome from the reported settings.
+- Times for 30 channels, 168 cycles, 8,760 backtests, a limit of 5,000 episodes, half of the readings missing, and a channel that decays to 1e-323. On a year of readings, none took over 7 s, and nothing panicked.
+- README.md's two programs and the demo, which all work.
+
+### Bugs, worst first
+**4. After a quiet spell, a rare burst is forecast for the very next reading, and every episode may agree.**
+- Input: `forecast` with horizon 24, on 1,440 readings. Reading i is 100 if `sin(i²) > 0.998`, and otherwise 0, as with rain or a standby pump. That's 31 scattered bursts, and none is in the last 48 readings.
+- Right answer: a first step near 0, with 0 in its range. With the reported lead-up of 48, there are 312 possible episodes at distance 0, and in 299 of them the next reading is 0.
+- It did: forecast 100 for the first step, with a range of 100 to 100. All ten episodes shown are among the 13 that go straight into a burst. The record is poor, at 3 wins and 16 losses, but `forecast_with` would show no record.
+- It isn't luck. I made 1,000 series of 2,000 readings, each reading being 100 with an independent chance of 2%, so every step should average 2. In the 834 forecasts, the first step averaged 25.4, and was 50 or more in 196. Each later step averaged between 1.4 and 2.7.
+- Steps suffer too. Take 48 readings of 0 and then 48 of 100, repeat that 20 times, and add five of 0. With horizon 1, `forecast` gives -33.3, though five equal readings after a switch were always followed by a sixth.
+- This keeps NOTES.md's rule that "the later wins a tie". But it misleads the operator about what happened when things looked this way, which is what SPEC.md is for. Note that case 1 of the ticket on cycles expects the latest of several tied episodes.
+
+**5. The record counts a draw as a loss or a win.** This isn't bug 2, since the episodes and the settings are right, and README.md's warning on rounding names only those.
+- Input: `forecast` on 4, 4, 5, 4, 4, 3, 4, 4, 4, 4, 4, 4, with horizon 1, `lead_ups: [2]` and `backtests: 1`.
+- Right answer: no win and no loss. The trial blends 3, 4 and 5 with equal weights, which makes 4. The last value is 4, and so is the reading that followed.
+- It did: forecast 3.9999999999999996, and gave 1 for both `losses()` and `cycle_losses()`.
+- It's common with whole numbers. I made 300 walks of 2,000 readings from 200, which go up or down by 1 at a quarter of their steps. With horizon 1, the records of 153 counted an exact draw, as 344 losses and 45 wins in all. One did so in 10 of its 30 trials.
+
+### For the owner to decide
+These follow the written rules, but could hurt a user. Each uses `forecast` and horizon 24. The *weekly load* is hourly, from a Monday: `500 + 50 sin(2πi / 24) + 10 sin(i²)`, plus 200 on a working day when `8 <= i % 24 < 18`.
+- **Should ordinary days pass as precedents for a flagged holiday?** Take 84 days of weekly load, with holidays on days 15, 45 and 84, and a channel that's 1 on the day before each and otherwise 0, as README.md suggests. Noon is forecast at 699, with a range of 691 to 710, where a holiday's is about 500. The context weight is 1, but all ten episodes are working Mondays. With 85 days, and holidays on the Tuesdays 15, 43 and 85, the two past holidays are nearest, but eight working days pull noon to 619. With `context_weights: [10.0]`, the first declines and the second gives 495. README.md doesn't say that a flag needs more weight.
+- **Should one backtest outvote the other 29?** On 89 days of weekly load, with `cycles: [1, 24, 168]`, 168 wins, and Saturday noon is 503. Now add 2,000 to readings 245 and 1,895. Cycle 1 wins, and Saturday noon is 697, with a range of 688 to 709. The later spike is ten days old, but it's the last value in one backtest. Move it to 1,896, and noon is 502.
+- **Should an idle series have its noise matched?** This is like bug 1, but needs no channel. Take 17,376 readings of `100 + sin(i²)` when `96 <= i % 288 < 192`, and otherwise 0, with `cycles: [288]`. The daily start is forecast, at 99.9, and 6 trials are declined. If it idles at `0.01 sin(i²)`, the call declines, with the nearest at 0.73, and so do 19 trials.
