@@ -1,0 +1,35 @@
+// Which episodes are chosen when several are equally near.
+
+import analogs { Forecast, Outcome, Settings }
+
+fn answer(outcome: Outcome) -> Forecast {
+  :forecast(forecast) = outcome else panic("it declined")
+  forecast
+}
+
+fn places(forecast: Forecast) -> List<Int> {
+  forecast.episodes.map(episode => episode.continues_at)
+}
+
+test "a quiet spell doesn't make a rare burst look certain" {
+  series = List.filled_by(1440, at => if F64(at * at).sin() > 0.998 { 100.0 } else { 0.0 })
+  full = answer(analogs.forecast(series, 24).outcome)
+  expect (full.values[0], full.low[0], full.high[0]) == (0.0, 0.0, 0.0)
+
+  fixed = answer(analogs.forecast_with(series, 24, Settings { lead_up: 48, max_episodes: 10 }))
+  expect places(fixed) == [1325, 1250, 1130, 988, 904, 729, 530, 446, 278, 180]
+}
+
+test "tied episodes are kept from the earliest on, and take their places latest first" {
+  series = List.filled(9, 0.0) + [100.0, 0.0, 0.0]
+  all = answer(analogs.forecast_with(series, 1, Settings { lead_up: 2 }))
+  expect all.values == [0.0] and places(all) == [8, 5, 2]
+
+  two = answer(analogs.forecast_with(series, 1, Settings { lead_up: 2, max_episodes: 2 }))
+  expect places(two) == [8, 5]
+}
+
+test "a machine that has just switched isn't forecast to switch again" {
+  series = List.filled_by(20 * 96 + 5, at => if at % 96 < 48 { 0.0 } else { 100.0 })
+  expect answer(analogs.forecast(series, 1).outcome).values == [0.0]
+}
