@@ -108,7 +108,11 @@ test "the drawn calls meet every kind of outcome" {
   expect outcomes.count(outcome => outcome is :declined(:nothing_close(_))) >= 10
 }
 
-test "exact repeats tie, and go to the later episode" (seed: u64, horizon: Small, lead_up: Small) {
+test "exact repeats tie, and go to the model's episodes" (
+  seed: u64,
+  horizon: Small,
+  lead_up: Small,
+) {
   var rng = random.new(seed)
   pattern = wave(edit rng, 7, 0.0)
   series = List.filled_by(70, at => pattern[at % 7])

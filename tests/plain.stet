@@ -28,23 +28,42 @@ pub fn outcome(
 
   ranked = complete_episodes(series, joined, horizon, settings, channels).sorted_by(episode => {
     edge = if favored.has(episode.start) { 1e-12 } else { 0.0 }
-    (episode.distance - edge, -episode.start)
+    episode.distance - edge
   })
 
   nearest = ranked.first() else return :declined(:no_complete_episode)
   if nearest.distance > settings.max_distance { return :declined(:nothing_close(nearest.distance)) }
 
-  var chosen = List<Episode>()
-  for episode in ranked {
-    if episode.distance > settings.max_distance or chosen.size == settings.max_episodes { break }
-    if chosen.all(other => episode.end <= other.start or other.end <= episode.start) {
-      chosen.push(episode)
-    }
-  }
-
+  var chosen = choose(
+    ranked.filter(episode => episode.distance <= settings.max_distance),
+    settings.max_episodes,
+  )
   total = chosen.sum(episode => episode.weight)
   for edit episode in chosen { episode.weight /= total }
   :forecast(blend(series, horizon, chosen))
+}
+
+// The episodes are ranked nearest first.
+fn choose(ranked: [Episode], places: Int) -> List<Episode> {
+  var chosen = List<Episode>()
+  while chosen.size < places {
+    free = ranked.filter(episode => is_apart(episode, chosen))
+    nearest = free.first() else break
+    tied = free.filter(episode => episode.distance == nearest.distance)
+
+    var kept = List<Episode>()
+    for episode in tied.sorted_by(episode => episode.start) {
+      if is_apart(episode, kept) { kept.push(episode) }
+    }
+
+    chosen.extend(kept.reversed().first_items(places - chosen.size))
+  }
+
+  chosen
+}
+
+fn is_apart(episode: Episode, others: [Episode]) -> Bool {
+  others.all(other => episode.end <= other.start or other.end <= episode.start)
 }
 
 // Whether two outcomes are the same, apart from rounding.

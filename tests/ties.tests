@@ -1,6 +1,7 @@
 // Which episodes are chosen when several are equally near.
 
 import analogs { Forecast, Outcome, Settings }
+import random
 
 fn answer(outcome: Outcome) -> Forecast {
   :forecast(forecast) = outcome else panic("it declined")
@@ -32,4 +33,30 @@ test "tied episodes are kept from the earliest on, and take their places latest 
 test "a machine that has just switched isn't forecast to switch again" {
   series = List.filled_by(20 * 96 + 5, at => if at % 96 < 48 { 0.0 } else { 100.0 })
   expect answer(analogs.forecast(series, 1).outcome).values == [0.0]
+}
+
+// No lead-up says anything about what follows it here, so any fair choice of episodes is right on
+// average. One that looks at where a likeness ends is too high, or too low, at the first step.
+test "events that come by chance are forecast at their true rate, at every step" {
+  (lead_up, horizon, max_episodes) = each((4, 1, 10), (12, 6, 5), (48, 24, 10))
+  is_lasting = each(false, true)
+  var rng = random.new(1), rises = List<List<F64>>()
+  while rises.size < 600 {
+    var series = List.filled_by(1000, _ => if rng.chance(0.02) { 100.0 } else { 0.0 })
+    if series.last_items(lead_up).has(100.0) { continue }
+    if is_lasting {
+      for at in 1..series.size { series[at] += series[at - 1] }
+    }
+
+    values =
+      answer(analogs.forecast_with(series, horizon, Settings { lead_up, max_episodes })).values
+    path = series.last_items(1) + values
+    rises.push(
+      if is_lasting { List.filled_by(horizon, step => values[step] - path[step]) } else { values }
+    )
+  }
+
+  for step in 0..horizon {
+    expect (rises.sum(rise => rise[step]) / 600.0).is_near(2.0, 1.0)
+  }
 }
