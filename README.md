@@ -110,6 +110,11 @@ Two lead-ups' distance is the root mean square of their differences, once their 
 
 The default limit leaves room for noisy data. If your trials' episodes are usually much nearer than 0.5, lower `max_distance`, and odd days will be declined sooner.
 
+## Ties
+Episodes are chosen nearest first. Among equally near ones, the package goes from the earliest on, and keeps each that overlaps neither a nearer chosen episode nor one already kept. Those kept take the remaining places latest first, and are listed so.
+
+**Where many tie, those shown are only a sample.** After a quiet spell, hundreds of episodes may be equally near, and a rare event that followed a few of them may be missing from the range, or be in it by chance.
+
 ## Limits
 - **A stuck meter or a fill value counts as observed.** A stretch that's stuck at 0, -9999 or 1e20 can pass as a precedent for a quiet present, and the jump when it recovered then swamps the forecast. Mark such readings as missing, with a NaN, before you call.
 - **A forecast may go below zero,** even if the series can't. Episodes are moved to the present level by adding a constant, never by a ratio.

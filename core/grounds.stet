@@ -6,6 +6,7 @@ import ./history { Channel, History }
 import ./lines
 import ./predict { Outcome, Settings }
 import ./search { Count }
+import ./selection { Candidate }
 
 pub spec fn justify(outcome: Outcome, history: History, horizon: Int, settings: Settings) -> Bool {
   justify_by(
@@ -74,8 +75,7 @@ pub spec fn needs(lead_up: Int, horizon: Int, cycle: Count) -> Int {
   lead_up + (lead_up + horizon).ceil_div(cycle) * cycle
 }
 
-// They're listed nearest first, with their true distances. Any other episode that's close enough
-// overlaps a better one, or else better ones took every place.
+// They're the first of the rightful picks, as many as there are places for.
 spec fn are_nearest(
   episodes: [Episode],
   series: [F64],
@@ -83,39 +83,38 @@ spec fn are_nearest(
   horizon: Int,
   settings: Settings,
 ) -> Bool {
-  (every rank, episode in episodes {
-    episode.distance == distance(matched, settings, episode.start)
-      and every better in 0..rank { precedes(episodes[better], episode.start, episode.distance) }
-  })
-    and every start in 0..series.size {
-      how_far = distance(matched, settings, start)
-      if is_episode(series, settings.lead_up, horizon, settings.cycle, start)
-          and how_far <= settings.max_distance {
-        is_accounted_for(
-          start,
-          how_far,
-          episodes,
-          settings.lead_up + horizon,
-          settings.max_episodes,
-        )
+  any picks: [Candidate] {
+    are_rightful(picks, series, matched, horizon, settings)
+      and episodes.size == min(picks.size, settings.max_episodes)
+      and every rank, episode in episodes {
+        episode.start == picks[rank].start and episode.distance == picks[rank].distance
+      }
+  }
+}
+
+// They're separate episodes, in order, with their true distances. They account for every other
+// episode that's close enough.
+pub spec fn are_rightful(
+  picks: [Candidate],
+  series: [F64],
+  matched: History,
+  horizon: Int,
+  settings: Settings,
+) -> Bool {
+  Settings { lead_up, max_episodes, max_distance, cycle, .. } = settings
+  selection.are_separate(picks, lead_up + horizon)
+    and selection.are_in_order(picks)
+    and (every pick in picks {
+      is_episode(series, lead_up, horizon, cycle, pick.start)
+        and pick.distance == distance(matched, settings, pick.start)
+    })
+    and every other: Candidate {
+      if is_episode(series, lead_up, horizon, cycle, other.start)
+          and identical(other.distance, distance(matched, settings, other.start))
+          and other.distance <= max_distance {
+        selection.is_accounted_for(other, picks, lead_up + horizon, max_episodes)
       }
     }
-}
-
-pub spec fn is_accounted_for(
-  start: Int,
-  how_far: F64,
-  episodes: [Episode],
-  length: Int,
-  limit: Int,
-) -> Bool {
-  (any episode in episodes {
-    precedes(episode, start, how_far) and -length < episode.start - start < length
-  }) or (episodes.size == limit and every episode in episodes { precedes(episode, start, how_far) })
-}
-
-spec fn precedes(episode: Episode, start: Int, how_far: F64) -> Bool {
-  episode.distance < how_far or (episode.distance == how_far and episode.start >= start)
 }
 
 spec fn distance(history: History, settings: Settings, start: Int) -> F64 {

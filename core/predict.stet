@@ -7,7 +7,6 @@ import ./history { History, Weight }
 import ./lines
 import ./promises
 import ./search { Count, LeadUp, Refusal, Search }
-import ./selection { Candidate }
 
 pub type Distance = F64 where it.is_finite() and it >= 0.0
 
@@ -37,7 +36,7 @@ pub fn outcome(history: History, horizon: Count, settings: Settings) -> Outcome 
   Settings { lead_up, max_episodes, level, context_weight, max_distance, cycle, max_gap } = settings
   bridged = Bridged.new(history, max_gap)
   matched = bridged.history()
-  chosen = {
+  nearest = {
     found = Search.new(matched, history.series, horizon, lead_up, cycle)
     proof search.lists_every_episode(
       found, matched, history.series, lead_up, horizon, cycle, context_weight,
@@ -47,9 +46,8 @@ pub fn outcome(history: History, horizon: Count, settings: Settings) -> Outcome 
     return :declined(refusal)
   }
 
-  forecast = blend.of(history.series, matched.series, chosen, lead_up, horizon, level)
-  proof episodes_stand_for_picks(chosen, forecast.episodes, lead_up + horizon, max_episodes)
-  :forecast(forecast)
+  chosen = nearest.first_items(max_episodes)
+  :forecast(blend.of(history.series, matched.series, chosen, lead_up, horizon, level))
 }
 
 // Returns the `outcome` of each choice, and shares the work among neighbors that are alike.
@@ -148,18 +146,6 @@ fn outcomes_from(
     chosen = nearest.first_items(settings.max_episodes)
     forecast =
       blend.of(history.series, matched.series, chosen, settings.lead_up, horizon, settings.level)
-    proof selection.fewer_picks(
-      nearest,
-      settings.lead_up + horizon,
-      widest.max_episodes,
-      settings.max_episodes,
-    )
-    proof episodes_stand_for_picks(
-      chosen,
-      forecast.episodes,
-      settings.lead_up + horizon,
-      settings.max_episodes,
-    )
     prove promises.are_kept(:forecast(forecast), history.series, horizon, settings)
     prove grounds.justify(:forecast(forecast), history, horizon, settings)
     Outcome.forecast(forecast)
@@ -171,22 +157,5 @@ pub spec fn are_sound(all: [Outcome], history: History, horizon: Int, choices: [
   all.size == choices.size and every index, settings in choices {
     promises.are_kept(all[index], history.series, horizon, settings)
       and grounds.justify(all[index], history, horizon, settings)
-  }
-}
-
-proof fn episodes_stand_for_picks(
-  picks: [Candidate],
-  episodes: [Episode],
-  length: Int,
-  limit: Int,
-) {
-  require episodes.size == picks.size and every rank, episode in episodes {
-    episode.start == picks[rank].start and identical(episode.distance, picks[rank].distance)
-  }
-
-  claim every candidate: Candidate {
-    if selection.is_accounted_for(candidate, picks, length, limit) {
-      grounds.is_accounted_for(candidate.start, candidate.distance, episodes, length, limit)
-    }
   }
 }

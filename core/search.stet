@@ -95,15 +95,16 @@ pub fn readings_needed(lead_up: LeadUp, horizon: Count, cycle: Count) -> Int {
   lead_up + (horizon + lead_up).round_up(cycle)
 }
 
-// Returns up to `limit` separate episodes that are close enough, nearest first.
+// Returns separate episodes that are close enough, nearest first. It stops once it has enough for
+// `places`, though a tie may leave some over.
 pub fn Search.nearest(
   self,
   context_weight: Weight,
-  limit: Count,
+  places: Count,
   max_distance: F64,
 ) -> List<Candidate> fails Refusal {
   claim if succeeds {
-    1 <= result.size <= limit and selection.are_separate(result, @episode_length)
+    result.size >= 1 and selection.are_separate(result, @episode_length)
   }
 
   claim if succeeds {
@@ -119,7 +120,7 @@ pub fn Search.nearest(
       and (every pick in result { all.has(pick) })
       and every candidate in all {
         if candidate.distance <= max_distance {
-          selection.is_accounted_for(candidate, result, @episode_length, limit)
+          selection.is_accounted_for(candidate, result, @episode_length, places)
         }
       }
   }
@@ -133,7 +134,7 @@ pub fn Search.nearest(
   if context_weight > 0.0 and @unusable_channel is some(name) { fail :recent_gaps(name) }
 
   candidates = @candidates(context_weight)
-  chosen = selection.nearest_apart(candidates, @episode_length, limit, max_distance)
+  chosen = selection.nearest_apart(candidates, @episode_length, places, max_distance)
   if chosen.is_empty() { fail why_none_is_close(candidates) }
   chosen
 }

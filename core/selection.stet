@@ -1,75 +1,85 @@
 // Chooses which of the possible episodes to rely on.
 
+// Popping one candidate from a heap costs about as much as scanning this many.
+const pop_cost = 64
+
 // A possible episode: where its lead-up starts, and how far that is from the recent lead-up.
 pub data Candidate { start: Size, distance: F64 }
 
-// Takes the nearest candidate, then the nearest that doesn't overlap it, and so on, up to `limit`.
-// Each covers `length` readings. Of two that are equally near, the later is taken.
+// Takes the nearest candidates, then the nearest that don't overlap those, and so on, until there
+// are enough for `places`. Each covers `length` readings. A tie is always settled whole, so there
+// may be more than enough, and the first ones take the places.
 pub fn nearest_apart(
   candidates: [Candidate],
   length: Int,
-  limit: Int,
+  places: Int,
   max_distance: F64,
 ) -> List<Candidate> {
-  require length >= 1, limit >= 1
+  require length >= 1, places >= 1
+  proved require are_earliest_first(candidates)
 
-  claim result.size <= limit
   claim result.is_empty()
     == every candidate in candidates { not candidate.distance <= max_distance }
   claim every pick in result { pick.distance <= max_distance and candidates.has(pick) }
   claim are_separate(result, length) and are_in_order(result)
   claim every candidate in candidates {
-    if candidate.distance <= max_distance { is_accounted_for(candidate, result, length, limit) }
+    if candidate.distance <= max_distance { is_accounted_for(candidate, result, length, places) }
   }
 
-  var open = Heap.of(candidates.filter(candidate => candidate.distance <= max_distance), is_better)
+  close = candidates.filter(candidate => candidate.distance <= max_distance)
+  latest = close.max_by(candidate => candidate.start)?.start else return []
+  var is_overlapped = List.filled(latest + length, false)
+  var open = Heap.of(close, is_nearer)
   var chosen = List<Candidate>()
-  var overlapping_starts = Set<Int>()
-  while chosen.size < limit {
-    invariant chosen.size <= limit and are_in_order(chosen) and are_separate(chosen, length)
-    invariant is_heap(open.items(), is_better)
-    invariant every pick in open.items() { pick.distance <= max_distance and candidates.has(pick) }
-    invariant every pick in chosen { pick.distance <= max_distance and candidates.has(pick) }
-    invariant every pick in chosen {
-      every other in open.items() { precedes(pick, other) }
+  while chosen.size < places {
+    nearest = open.pop(is_nearer) else break
+    if is_overlapped[nearest.start] { continue }
+
+    tied = ties_with(nearest, edit open, candidates)
+    for pick in reverse earliest_apart(tied, is_overlapped, length) {
+      is_overlapped[max(pick.start - length + 1, 0)..pick.start + length].fill(true)
+      chosen.push(pick)
     }
-
-    invariant every candidate in candidates {
-      if candidate.distance <= max_distance {
-        open.items().has(candidate) or is_covered(candidate, chosen, length)
-      }
-    }
-
-    invariant every start: Int {
-      overlapping_starts.has(start) == any pick in chosen { -length < pick.start - start < length }
-    }
-
-    decreases open.size
-
-    spec before = open.items()
-    prove is_strict_weak_order(before, is_better)
-    nearest = open.pop(is_better) else break
-    proof permutation_has_same_items(open.items() + [nearest], before)
-    prove every other in before { other == nearest or open.items().has(other) }
-    prove every other in open.items() { precedes(nearest, other) }
-    if overlapping_starts.has(nearest.start) { continue }
-    add_range(edit overlapping_starts, nearest.start - length + 1, nearest.start + length)
-    chosen.push(nearest)
   }
 
   chosen
 }
 
-fn add_range(edit numbers: Set<Int>, from: Int, to: Int) {
-  claim every number: Int {
-    numbers.has(number) == ((old numbers).has(number) or from <= number < to)
+// Returns `nearest` and the open candidates that tie with it, earliest first. A large tie is
+// quicker to find among all of the candidates, and then nearer ones come with it.
+fn ties_with(nearest: Candidate, edit open: Heap<Candidate>, all: [Candidate]) -> List<Candidate> {
+  var tied: List<Candidate> = [nearest]
+  while open.peek() is some(next) and next.distance <= nearest.distance {
+    if tied.size > all.size / pop_cost {
+      return all.filter(candidate => candidate.distance <= nearest.distance)
+    }
+
+    tied.push(next)
+    open.pop(is_nearer)
   }
 
-  for next in from..to { numbers.add(next) }
+  tied.sorted_by(candidate => candidate.start)
 }
 
-fn is_better(a: Candidate, b: Candidate) -> Bool {
-  a.distance < b.distance or (a.distance == b.distance and a.start > b.start)
+// Keeps each that overlaps nothing chosen or kept before it. Going from the latest would always
+// keep the one that ends a run of ties, which is just where something else happened next.
+fn earliest_apart(tied: [Candidate], is_overlapped: [Bool], length: Int) -> List<Candidate> {
+  var kept = List<Candidate>(), free_from = 0
+  for candidate in tied {
+    if candidate.start < free_from or is_overlapped[candidate.start] { continue }
+    kept.push(candidate)
+    free_from = candidate.start + length
+  }
+
+  kept
+}
+
+fn is_nearer(a: Candidate, b: Candidate) -> Bool { a.distance < b.distance }
+
+pub spec fn are_earliest_first(candidates: [Candidate]) -> Bool {
+  every i, a in candidates {
+    every j, b in candidates { i >= j or a.start <= b.start }
+  }
 }
 
 pub spec fn are_separate(picks: [Candidate], length: Int) -> Bool {
@@ -80,41 +90,31 @@ pub spec fn are_separate(picks: [Candidate], length: Int) -> Bool {
   }
 }
 
-// It's nearer, or it's as near and no earlier.
-pub spec fn precedes(a: Candidate, b: Candidate) -> Bool {
-  a.distance < b.distance or (a.distance == b.distance and a.start >= b.start)
-}
-
+// Nearest first, and latest first among those that tie.
 pub spec fn are_in_order(picks: [Candidate]) -> Bool {
   every i, a in picks {
-    every j, b in picks { i >= j or precedes(a, b) }
+    every j, b in picks {
+      i >= j or a.distance < b.distance or (a.distance == b.distance and a.start > b.start)
+    }
   }
 }
 
-// A candidate was picked, or overlaps a better pick, or else better picks filled every place.
+// A candidate was picked, or gave way to a pick, or else nearer picks filled every place.
 pub spec fn is_accounted_for(
   candidate: Candidate,
   picks: [Candidate],
   length: Int,
-  limit: Int,
+  places: Int,
 ) -> Bool {
   is_covered(candidate, picks, length)
-    or (picks.size == limit and every pick in picks { precedes(pick, candidate) })
+    or (picks.size >= places and every pick in picks { pick.distance < candidate.distance })
 }
 
+// It overlaps a pick that's nearer, or one that ties with it and is no later.
 spec fn is_covered(candidate: Candidate, picks: [Candidate], length: Int) -> Bool {
   any pick in picks {
-    precedes(pick, candidate) and -length < pick.start - candidate.start < length
-  }
-}
-
-// The front of a list of picks accounts for just as much, under a lower limit.
-pub proof fn fewer_picks(picks: [Candidate], length: Int, limit: Int, lower: Size) {
-  require are_in_order(picks), picks.size <= limit, lower <= limit
-
-  claim every candidate: Candidate {
-    if is_accounted_for(candidate, picks, length, limit) {
-      is_accounted_for(candidate, picks.first_items(lower), length, lower)
-    }
+    -length < pick.start - candidate.start < length
+      and (pick.distance < candidate.distance
+        or (pick.distance == candidate.distance and pick.start <= candidate.start))
   }
 }

@@ -1,7 +1,7 @@
 fn starts(distances: [F64], length: Int, limit: Int = 9) -> List<Size> {
   candidates =
     List.filled_by(distances.size, start => Candidate { start, distance: distances[start] })
-  nearest_apart(candidates, length, limit, 0.5).map(candidate => candidate.start)
+  nearest_apart(candidates, length, limit, 0.5).first_items(limit).map(candidate => candidate.start)
 }
 
 test "a near copy of a chosen episode is passed over, and one that only touches it isn't" {
@@ -10,6 +10,13 @@ test "a near copy of a chosen episode is passed over, and one that only touches 
 
 test "ties go to the later episode, up to the limit" {
   expect starts([0.0, 0.0, 0.0, 0.0], 1, limit: 2) == [3, 2]
+}
+
+test "of tied episodes that overlap, the earliest is kept, unless it overlaps a nearer one" {
+  // Far ones make the tie a small part of the whole, which is found in another way.
+  far = List.filled(each(0, 9 * pop_cost), 1.0)
+  expect starts([0.2, 0.2, 0.2, 0.2] + far, 2) == [2, 0]
+  expect starts([0.1, 0.2, 0.2, 0.2, 0.2, 0.2] + far, 2) == [0, 4, 2]
 }
 
 test "the largest distance is allowed, and nothing beyond it" {

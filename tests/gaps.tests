@@ -69,7 +69,12 @@ test "bridged values count in the distance and the shift" {
 test "a gap's whole length counts, even if only part of it is in a lead-up" {
   series = "-6 _ _ _ 6 9 5 20 23 26 29"
   expect up_to(2, series) == :declined(:no_complete_episode)
-  expect answer(up_to(3, series)) == exact_match(start: 2)
+
+  // Three lead-ups on the line tie, and the earliest is kept unless a cycle rules it out.
+  (value, episode) = answer(up_to(3, series))
+  expect (value, episode.start, episode.distance, episode.shift) == (32.0, 0, 0.0, 26.0)
+  in_step = analogs.forecast_with(readings(series), 1, Settings { ..fixed, max_gap: 3, cycle: 5 })
+  expect answer(in_step) == exact_match(start: 2)
 }
 
 test "a channel is bridged from its own readings" {

@@ -37,6 +37,7 @@ pub fn outcome(
   var chosen = choose(
     ranked.filter(episode => episode.distance <= settings.max_distance),
     settings.max_episodes,
+    favored,
   )
   total = chosen.sum(episode => episode.weight)
   for edit episode in chosen { episode.weight /= total }
@@ -44,12 +45,15 @@ pub fn outcome(
 }
 
 // The episodes are ranked nearest first.
-fn choose(ranked: [Episode], places: Int) -> List<Episode> {
+fn choose(ranked: [Episode], places: Int, favored: [Int]) -> List<Episode> {
   var chosen = List<Episode>()
   while chosen.size < places {
     free = ranked.filter(episode => is_apart(episode, chosen))
     nearest = free.first() else break
-    tied = free.filter(episode => episode.distance == nearest.distance)
+    tied = free.filter(
+      episode => episode.distance == nearest.distance
+        and favored.has(episode.start) == favored.has(nearest.start)
+    )
 
     var kept = List<Episode>()
     for episode in tied.sorted_by(episode => episode.start) {
