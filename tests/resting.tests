@@ -1,0 +1,49 @@
+// Channels that are off most of the time.
+
+import analogs { Channel, Forecast, Outcome, Settings }
+import math { tau }
+
+fn answer(outcome: Outcome) -> Forecast {
+  :forecast(forecast) = outcome else panic("it declined")
+  forecast
+}
+
+fn hourly_load(days: Int, noise: F64, is_busy: fn(Int) -> Bool) -> List<F64> {
+  List.filled_by(days * 24, hour => {
+    work = if is_busy(hour / 24) and 8 <= hour % 24 < 18 { 200.0 } else { 0.0 }
+    500.0 + 50.0 * (tau * F64(hour) / 24.0).sin() + noise * F64(hour * hour).sin() + work
+  })
+}
+
+test "slight noise in an idle channel doesn't cost the forecast" {
+  busy_days = [3, 4, 11, 17, 19, 26, 27, 33, 38, 41, 48, 49, 54, 60]
+  idle = each(0.0, 0.01)
+  orders = List.filled_by(1440, hour => {
+    if busy_days.has(hour / 24 + 1) { 100.0 + F64(hour * hour).cos() } else { idle * F64(hour % 3) }
+  })
+
+  load = hourly_load(60, 3.0, day => busy_days.has(day))
+  report = analogs.forecast(load, 24, [Channel { name: "orders", values: orders }])
+  expect answer(report.outcome).values[12].round_to(1) == 699.7
+  expect report.record.answered() == 30
+  expect report.record.mean_error() is some(error) and error.round_to(1) == 2.1
+}
+
+test "a resting channel is measured by a quarter of its swing" {
+  (idle, distance) = each((0.0, 0.25), (0.01, 0.2503))
+  series = [0.0, 3.0, 6.0, 9.0, 5.0, 20.0, 23.0, 26.0, 29.0]
+  pump = [0.0, 0.0, 8.0, 7.0, idle, 0.0, 0.0, 8.0, 8.0]
+  context = [Channel { name: "pump", values: pump }]
+  forecast = answer(analogs.forecast_with(series, 1, Settings { lead_up: 4 }, context))
+  expect forecast.values == [25.0] and forecast.episodes[0].distance.round_to(4) == distance
+}
+
+test "working days don't pass as precedents for a flagged holiday" {
+  holidays = [15, 43, 85]
+  load = hourly_load(85, 10.0, day => day % 7 < 5 and not holidays.has(day))
+  flag = List.filled_by(load.size, hour => F64(Int(holidays.has(hour / 24 + 1))))
+  context = [Channel { name: "holiday tomorrow", values: flag }]
+  forecast = answer(analogs.forecast(load, 24, context).outcome)
+  expect forecast.values[12].round_to(1) == 495.1
+  expect forecast.episodes.map(episode => episode.continues_at) == [1032, 360]
+}
