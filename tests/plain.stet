@@ -202,7 +202,13 @@ fn series_scale(series: [F64], lead_up: Int) -> F64 {
 
 fn channel_scale(values: [F64]) -> F64 {
   center = median(present(values))
-  gaps = present(values).map(value => (value - center).abs()).filter(gap => gap > 0.0)
+  all = present(values).map(value => (value - center).abs()).sorted()
+  var left = copy all
+  while 100 * (all.size - left.size) < all.size { _ = left.pop() }
+  swing = left.last() else 0.0
+  if swing > 0.0 and 2 * all.count(gap => gap <= swing / 10.0) >= all.size { return swing / 4.0 }
+
+  gaps = all.filter(gap => gap > 0.0)
   if gaps.is_empty() { 0.0 } else { 1.4826 * median(gaps) }
 }
 

@@ -2,6 +2,7 @@
 
 import analogs { Channel, Forecast, Outcome, Settings }
 import math { tau }
+import random
 
 fn answer(outcome: Outcome) -> Forecast {
   :forecast(forecast) = outcome else panic("it declined")
@@ -46,4 +47,34 @@ test "working days don't pass as precedents for a flagged holiday" {
   forecast = answer(analogs.forecast(load, 24, context).outcome)
   expect forecast.values[12].round_to(1) == 495.1
   expect forecast.episodes.map(episode => episode.continues_at) == [1032, 360]
+}
+
+// The distance that a channel alone puts between its first eight readings and its last eight.
+fn distance_across(values: [F64]) -> F64 {
+  settings = Settings { lead_up: 8, max_distance: F64.max_value(), cycle: values.size - 8 }
+  flat = List.filled(values.size, 0.0)
+  answer(analogs.forecast_with(flat, 1, settings, [
+    Channel { name: "pump", values },
+  ])).episodes[0].distance
+}
+
+test "a trace of noise in the off readings moves a distance only by a trace" (seed: u64) {
+  var rng = random.new(seed)
+  size = rng.between(20, 400)
+  times_on = rng.between(size / 100 + 2, size / 2 - 1)
+  var is_on = List.filled_by(size, at => at < times_on)
+  rng.shuffle(edit is_on)
+
+  swing = each(1.0, -1.0) * (10.0).powi(rng.between(-200, 200))
+  off = 5.0 * rng.normal() * swing
+  clean = is_on.map(on => if on { off + (1.0 + rng.float()) * swing } else { off })
+
+  noise = (10.0).powi(rng.between(-9, -3))
+  noisy_share = each(0.1, 1.0)
+  noisy = List.filled_by(size, at => {
+    if is_on[at] or not rng.chance(noisy_share) { return clean[at] }
+    off + noise * rng.float() * swing
+  })
+
+  expect distance_across(noisy).is_near(distance_across(clean), 20.0 * noise)
 }
