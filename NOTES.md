@@ -15,6 +15,7 @@ None.
 9. A bridged value lies between the two readings on either side of its gap, or equals one of them.
 10. No part of a gap that's longer than I allowed is ever bridged.
 11. Among equally near episodes, none is favored just because the likeness ends right after it.
+12. A trace of noise in a resting channel's off readings moves a distance only by a trace, so long as the channel is still resting.
 
 ## Other rules
 - Whole episodes mustn't overlap, lead-up and continuation together. They also end before the recent lead-up begins.

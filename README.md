@@ -110,6 +110,13 @@ Two lead-ups' distance is the root mean square of their differences, once their 
 
 The default limit leaves room for noisy data. If your trials' episodes are usually much nearer than 0.5, lower `max_distance`, and odd days will be declined sooner.
 
+## A channel's usual deviation
+Take the distances of a channel's values from their median, which is the lower of two middle values. Set aside the largest 1%, rounding that count up. The largest that's left is the *swing*. A channel is *resting* if its swing is above 0, and at least half of all the distances are at most a tenth of it, as with a holiday flag or a standby pump.
+
+A resting channel's usual deviation is a quarter of its swing. So noise while it's off hardly counts, and on is far from off, which can mean a few more refusals. Any other channel's is 1.4826 times the median of those distances that are above 0.
+- **A channel that's on for 1% of its readings or less isn't helped,** since those are all set aside.
+- **Fill values in more than 1% of the readings can drown out the rest,** since they become the swing. Mark them as missing.
+
 ## Ties
 Episodes are chosen nearest first. Among equally near ones, the package goes from the earliest on, and keeps each that overlaps neither a nearer chosen episode nor one already kept. Those kept take the remaining places latest first, and are listed so.
 
@@ -136,7 +143,7 @@ These hold for every call that returns, both in its outcome and in each trial of
 - **Invalid input.** A call fails only for the invalid input above, and always does for that.
 
 The proofs take distances and errors as the package computes them. That leaves two gaps, and REVIEWS.md has examples of both:
-- **It isn't proved that "close" means alike.** Distances are divided by the usual deviations, which are only tested. If a channel is off most of the time, slight noise in its off readings makes similar days look far apart. The call may then decline, or ignore the context.
+- **It isn't proved that "close" means alike.** Distances are divided by the usual deviations, which are only tested.
 - **Rounding can decide a tie,** between episodes or between settings, even if the readings are whole numbers. It can also rule out an episode that's exactly at `max_distance`.
 
 Every call checks that its blend hasn't overflowed into a NaN, and would panic if it had. The limit on readings is there to prevent that.

@@ -10,7 +10,8 @@ test "a flat stretch isn't taken for a rise, however far apart their levels are"
 
 test "context at another level is far away" {
   distances = of_values([10.0, 11.0, 30.0, 31.0, 30.0, 31.0], 2, 3)
-  expect distances[0].is_near((20.0 / 1.4826).powi(2), 1e-9) and distances[2] == 0.0
+  unit = 19.0 / 4.0  // This channel is resting.
+  expect distances[0].is_near((20.0 / unit).powi(2), 1e-9) and distances[2] == 0.0
 }
 
 test "a gap in the recent lead-up is skipped, and one that faces a reading rules a stretch out" {

@@ -1,5 +1,5 @@
 // How much a signal usually moves. Distances are divided by this, so that they don't depend on
-// units. Medians are used throughout, or one wild reading would make all of the past look close.
+// units. The largest moves are left out, or one wild reading would make all of the past look close.
 
 import sorted
 import ./history { is_observed }
@@ -15,16 +15,32 @@ pub fn of_series(series: [F64], lead_up: Int) -> F64 {
     if is_mostly_observed(stretch) { spreads.push(spread(stretch)) }
   }
 
-  max(spread(series.last_items(lead_up)), median(spreads) else 0.0)
+  max(spread(series.last_items(lead_up)), median(edit spreads) else 0.0)
 }
 
-// Returns a standard deviation that's estimated from the median deviation. Readings that equal the
-// median are left out, or a holiday flag that's mostly 0 would have no scale.
+// Returns a quarter of a resting channel's swing, since its median deviation would only measure the
+// noise while it's off. For any other, it's a standard deviation that's estimated from that median.
 pub fn of_channel(values: [F64]) -> F64 {
-  observed = values.filter(is_observed)
-  center = median(observed) else return 0.0
-  deviations = observed.filter(value => value != center).map(value => (value - center).abs())
-  1.4826 * (median(deviations) else 0.0)  // The ratio of the two in a normal distribution.
+  var observed = values.filter(is_observed)
+  count = observed.size
+  center = median(edit observed) else return 0.0
+
+  // Readings that equal the median are left out, or a flag that's very seldom set would have no
+  // scale.
+  var deviations = observed.map(value => (value - center).abs())
+  deviations.retain(deviation => deviation > 0.0)
+  if resting_swing(edit deviations, count) is some(swing) { return swing / 4.0 }
+  1.4826 * (median(edit deviations) else 0.0)  // The ratio of the two in a normal distribution.
+}
+
+// Returns a channel's swing, if it's resting. It has `count` deviations, and these are the ones
+// above 0. They may be reordered.
+fn resting_swing(edit deviations: [F64], count: Size) -> F64? {
+  left = deviations.size - count.ceil_div(100)
+  if left <= 0 { return none }
+  swing = nth_smallest(edit deviations, left - 1)
+  times_on = deviations.count(deviation => deviation / swing > 0.1)
+  if 2 * times_on <= count { swing } else { none }
 }
 
 pub fn is_mostly_observed(stretch: [F64]) -> Bool { stretch.count(is_observed) > stretch.size / 2 }
@@ -43,9 +59,11 @@ fn spread(stretch: [F64]) -> F64 {
 }
 
 // Of two middle values, this returns the lower.
-fn median(take values: List<F64>) -> F64? {
-  if values.is_empty() { return none }
-  middle = (values.size - 1) / 2
-  sorted.select_nth(edit values, middle, (a, b) => a < b)
-  values[middle]
+fn median(edit values: [F64]) -> F64? {
+  if values.is_empty() { none } else { nth_smallest(edit values, (values.size - 1) / 2) }
+}
+
+fn nth_smallest(edit values: [F64], rank: Int) -> F64 {
+  sorted.select_nth(edit values, rank, (a, b) => a < b)
+  values[rank]
 }
