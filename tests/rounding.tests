@@ -1,6 +1,7 @@
 // Rounding decides no tie, win or loss.
 
 import analogs { Options, Record }
+import random
 
 // Wins and losses against the last value, and then against the last cycle.
 fn tally(record: Record) -> List<Int> {
@@ -18,4 +19,46 @@ test "a blend of 3, 4 and 5 draws with a last value of 4, and one of 3, 4 and 6 
   readings = [4, 4, peak, 4, 4, 3, 4, 4, 4, 4, 4, 4]
   series = in_units(readings, each(1.0, 1e-250, 1e250), each(0.0, -4.0, 1e9))
   expect tally(analogs.forecast(series, 1, options: one_backtest).record) == [0, losses, 0, losses]
+}
+
+// Whole numbers that go up or down by 1 at a quarter of their steps.
+fn slow_walk(edit rng: random.Rng, size: Int) -> List<Int> {
+  var walk = List.filled_by(size, _ => if rng.chance(0.25) { 2 * rng.below(2) - 1 } else { 0 })
+  for at in 1..size { walk[at] += walk[at - 1] }
+  walk
+}
+
+// What the tally should be, worked out in whole numbers. Every episode has to be an exact match, so
+// that they weigh the same.
+fn exact_tally(record: Record, readings: [Int]) -> List<Int> {
+  [1, record.cycle].flat_map(cycle => {
+    savings = record.trials.filter_map(trial => {
+      :forecast(forecast) = trial.outcome else return none
+      count = forecast.episodes.size
+      var saved = 0
+      for step in 0..forecast.values.size {
+        actual = readings[trial.at + step]
+        total = forecast.episodes.sum(episode => {
+          from = episode.continues_at
+          readings[trial.at - 1] + readings[from + step] - readings[from - 1]
+        })
+
+        rival = readings[trial.at - cycle + step % cycle]
+        saved += count * (rival - actual).abs() - (total - count * actual).abs()
+      }
+
+      some(saved)
+    })
+
+    [savings.count(saved => saved > 0), savings.count(saved => saved < 0)]
+  })
+}
+
+test "wins and losses are those of exact arithmetic, in any units" (seed: u64) {
+  var rng = random.new(seed)
+  walk = slow_walk(edit rng, 120)
+  series = in_units(walk, each(1.0, 0.1, 1e-250), [0.0, 200.0, 1e9][rng.below(3)])
+  options = Options { lead_ups: [3], max_distance: 0.0, backtests: 12, cycles: [1, 2] }
+  record = analogs.forecast(series, rng.between(1, 3), options: options).record
+  expect tally(record) == exact_tally(record, walk)
 }
