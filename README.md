@@ -122,6 +122,9 @@ Episodes are chosen nearest first. Among equally near ones, the package goes fro
 
 **Where many tie, those shown are only a sample.** After a quiet spell, hundreds of episodes may be equally near, and a rare event that followed a few of them may be missing from the range, or be in it by chance.
 
+## Rounding
+**Errors.** Each trial has a `margin`, which is 1e-13 of the largest reading involved, for each step of the horizon. Those readings are its lead-up, what followed, and each of its episodes that isn't flat, and their signs are ignored. Total errors that differ by no more than the margin are neither a win nor a loss, against either rival. With readings of about a billion, that's 0.0001 a step.
+
 ## Limits
 - **A stuck meter or a fill value counts as observed.** A stretch that's stuck at 0, -9999 or 1e20 can pass as a precedent for a quiet present, and the jump when it recovered then swamps the forecast. Mark such readings as missing, with a NaN, before you call.
 - **A forecast may go below zero,** even if the series can't. Episodes are moved to the present level by adding a constant, never by a ratio.

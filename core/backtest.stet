@@ -8,6 +8,7 @@ import ./history { History }
 import ./predict { Outcome, Settings }
 import ./record { Record, Trial }
 import ./rival
+import ./rounding
 import ./tuning { Plan, Round, are_rounds }
 
 pub data Report { outcome: Outcome, settings: Settings, record: Record }
@@ -58,6 +59,7 @@ fn trial(history: History, plan: Plan, rounds: [Round], back: Int) -> Trial {
     outcome,
     errors: accuracy.of(outcome, history.series, at),
     cycle_errors: rival.errors_of(outcome, history.series, at, plan.rival_cycle),
+    margin: rounding.margin_of(outcome, history.series, at),
   }
 }
 

@@ -3,6 +3,7 @@
 import ./accuracy { Errors }
 import ./predict { Outcome, Settings }
 import ./rival { CycleErrors }
+import ./rounding { saved }
 import ./search { Count }
 
 // What the package would have said just before reading `at` arrived, and how that turned out.
@@ -13,6 +14,8 @@ pub data Trial {
   outcome: Outcome,
   errors: Errors?,
   cycle_errors: CycleErrors? = none,
+  // Total errors that differ by no more than this are a draw, since rounding could explain it.
+  margin: F64 = 0.0,
 }
 
 // The trials are one horizon apart, latest first. In all of them, the second rival repeats `cycle`.
@@ -30,20 +33,26 @@ pub fn Record.declined(self) -> Int {
   @trials.size - @answered()
 }
 
-// In how many trials the forecast was strictly better than the last value.
+// In how many trials the forecast was better than the last value, by more than rounding.
 pub fn Record.wins(self) -> Int {
-  claim result
-    == @trials.count(trial => trial.errors is some(both) and both.forecast < both.last_value)
+  claim result == @trials.count(trial => {
+    trial.errors is some(both) and is_win(both.last_value - both.forecast, trial.margin)
+  })
 
-  @errors().count(errors => errors.forecast < errors.last_value)
+  @trials.count(trial => {
+    trial.errors is some(both) and saved(both.forecast, both.last_value, trial.margin) > 0.0
+  })
 }
 
-// In how many trials the last value was strictly better than the forecast.
+// In how many trials it was worse, by more than rounding.
 pub fn Record.losses(self) -> Int {
-  claim result
-    == @trials.count(trial => trial.errors is some(both) and both.last_value < both.forecast)
+  claim result == @trials.count(trial => {
+    trial.errors is some(both) and is_loss(both.last_value - both.forecast, trial.margin)
+  })
 
-  @errors().count(errors => errors.forecast > errors.last_value)
+  @trials.count(trial => {
+    trial.errors is some(both) and saved(both.forecast, both.last_value, trial.margin) < 0.0
+  })
 }
 
 // The forecasts' mean absolute error, or none if no forecast could be checked against a reading.
@@ -72,20 +81,26 @@ pub fn Record.skill(self) -> F64? {
   share_avoided(@mean_error(), @last_value_error())
 }
 
-// In how many trials the forecast was strictly better than repeating the last cycle.
+// Like `wins`, but against repeating the last cycle.
 pub fn Record.cycle_wins(self) -> Int {
-  claim result
-    == @trials.count(trial => trial.cycle_errors is some(both) and both.forecast < both.last_cycle)
+  claim result == @trials.count(trial => {
+    trial.cycle_errors is some(both) and is_win(both.last_cycle - both.forecast, trial.margin)
+  })
 
-  @cycle_errors().count(errors => errors.forecast < errors.last_cycle)
+  @trials.count(trial => {
+    trial.cycle_errors is some(both) and saved(both.forecast, both.last_cycle, trial.margin) > 0.0
+  })
 }
 
-// In how many trials repeating the last cycle was strictly better than the forecast.
+// Like `losses`, but against repeating the last cycle.
 pub fn Record.cycle_losses(self) -> Int {
-  claim result
-    == @trials.count(trial => trial.cycle_errors is some(both) and both.last_cycle < both.forecast)
+  claim result == @trials.count(trial => {
+    trial.cycle_errors is some(both) and is_loss(both.last_cycle - both.forecast, trial.margin)
+  })
 
-  @cycle_errors().count(errors => errors.forecast > errors.last_cycle)
+  @trials.count(trial => {
+    trial.cycle_errors is some(both) and saved(both.forecast, both.last_cycle, trial.margin) < 0.0
+  })
 }
 
 // The forecasts' mean absolute error on just the readings that the last cycle could predict, or
@@ -149,6 +164,10 @@ spec fn Record.judged(self) -> [Errors] { @trials.filter_map(trial => trial.erro
 spec fn Record.cycle_judged(self) -> [CycleErrors] {
   @trials.filter_map(trial => trial.cycle_errors)
 }
+
+spec fn is_win(lead: F64, margin: F64) -> Bool { lead > 0.0 and not lead <= margin }
+
+spec fn is_loss(lead: F64, margin: F64) -> Bool { lead < 0.0 and not lead.abs() <= margin }
 
 spec fn is_mean(mean: F64?, total: F64, readings: Int) -> Bool {
   if readings == 0 { return mean is none }

@@ -61,7 +61,21 @@ pub fn trial(
     outcome,
     errors: errors_of(outcome, series[..at], series[at..at + horizon]),
     cycle_errors: cycle_errors_of(outcome, series[..at], series[at..at + horizon], rival_cycle),
+    margin: margin_of(outcome, series[..at + horizon], settings.lead_up, horizon),
   }
+}
+
+// The series ends with the readings that the outcome forecast.
+fn margin_of(outcome: Outcome, series: [F64], lead_up: Int, horizon: Int) -> F64 {
+  :forecast(forecast) = outcome else return 0.0
+  var involved = series.last_items(lead_up + horizon).filter(reading => not reading.is_nan())
+  for episode in forecast.episodes {
+    readings = series[episode.start..episode.end].filter(reading => not reading.is_nan())
+    if readings.min() != readings.max() { involved.extend(readings) }
+  }
+
+  largest = involved.map(reading => reading.abs()).max() else panic("no reading was involved")
+  1e-13 * largest * F64(horizon)
 }
 
 fn errors_of(outcome: Outcome, known: [F64], followed: [F64]) -> Errors? {

@@ -21,6 +21,21 @@ test "a blend of 3, 4 and 5 draws with a last value of 4, and one of 3, 4 and 6 
   expect tally(analogs.forecast(series, 1, options: one_backtest).record) == [0, losses, 0, losses]
 }
 
+test "a draw is a draw even if only the episode's readings were rounded" {
+  series = in_units([70_001, 70_004, 70_004, 70_003, 1, 9, 1, 0, 0, 0, 0], 0.1)
+  options = Options { lead_ups: [3], max_distance: 9.0, backtests: 1, cycles: [7] }
+  record = analogs.forecast(series, 1, options: options).record
+  expect record.trials[0].errors is some(both) and both.forecast > 0.0 and both.last_value == 0.0
+  expect (record.wins(), record.losses()) == (0, 0)
+}
+
+test "an episode that was stuck at a fill value doesn't hide a loss" {
+  series = List.filled(3, 1e20) + in_units([4, 4, 6, 4, 4, 3, 4, 4, 4, 4, 4, 4], 1.0)
+  record = analogs.forecast(series, 1, options: one_backtest).record
+  expect record.trials[0].outcome is :forecast(found) and found.episodes.last()?.start == 0
+  expect tally(record) == [0, 1, 0, 1]
+}
+
 // Whole numbers that go up or down by 1 at a quarter of their steps.
 fn slow_walk(edit rng: random.Rng, size: Int) -> List<Int> {
   var walk = List.filled_by(size, _ => if rng.chance(0.25) { 2 * rng.below(2) - 1 } else { 0 })

@@ -28,8 +28,12 @@ fn check_figures(record: Record) {
   errors = record.trials.filter_map(trial => trial.errors)
   expect record.answered() == errors.size
   expect record.declined() == record.trials.count(trial => trial.outcome is :declined(_))
-  expect record.wins() == errors.count(both => both.last_value - both.forecast > 0.0)
-  expect record.losses() == errors.count(both => both.last_value - both.forecast < 0.0)
+  expect record.wins() == record.trials.count(
+    trial => trial.errors is some(both) and both.last_value - both.forecast > trial.margin
+  )
+  expect record.losses() == record.trials.count(
+    trial => trial.errors is some(both) and both.forecast - both.last_value > trial.margin
+  )
 
   count = F64(errors.sum(both => both.readings))
   ours = errors.sum(both => both.forecast)
@@ -46,8 +50,12 @@ fn check_figures(record: Record) {
 fn check_cycle_figures(record: Record) {
   errors = record.trials.filter_map(trial => trial.cycle_errors)
   expect record.answered() == errors.size
-  expect record.cycle_wins() == errors.count(both => both.last_cycle - both.forecast > 0.0)
-  expect record.cycle_losses() == errors.count(both => both.last_cycle - both.forecast < 0.0)
+  expect record.cycle_wins() == record.trials.count(
+    trial => trial.cycle_errors is some(both) and both.last_cycle - both.forecast > trial.margin
+  )
+  expect record.cycle_losses() == record.trials.count(
+    trial => trial.cycle_errors is some(both) and both.forecast - both.last_cycle > trial.margin
+  )
 
   count = F64(errors.sum(both => both.readings))
   ours = errors.sum(both => both.forecast)

@@ -1,0 +1,41 @@
+// How far apart two figures have to be before the difference is more than rounding.
+
+import ./history { is_observed }
+import ./predict { Outcome }
+
+// It's a share of the readings' size, and leaves room for several hundred roundings.
+const error_margin = 1e-13
+
+// The margin for total errors, in a trial of an outcome that was made just before reading `at`.
+pub fn margin_of(outcome: Outcome, series: [F64], at: Int) -> F64 {
+  :forecast(forecast) = outcome else return 0.0
+  horizon = forecast.values.size
+  lead_up = forecast.episodes[0].continues_at - forecast.episodes[0].start
+
+  var size = largest(series[at - lead_up..at + horizon])
+  for episode in forecast.episodes {
+    // A flat episode is shifted exactly in any units, so a fill value needn't widen the margin.
+    readings = series[episode.start..episode.end]
+    level = series[episode.continues_at]
+    if readings.any(reading => is_observed(reading) and reading != level) {
+      size = max(size, largest(readings))
+    }
+  }
+
+  error_margin * size * F64(horizon)
+}
+
+// How much lower our error is than the rival's. It's exactly 0 for a draw.
+pub fn saved(ours: F64, theirs: F64, margin: F64) -> F64 {
+  if (theirs - ours).abs() <= margin { 0.0 } else { theirs - ours }
+}
+
+// Signs and missing readings are ignored.
+fn largest(readings: [F64]) -> F64 {
+  var size = 0.0
+  for reading in readings {
+    if reading.abs() > size { size = reading.abs() }
+  }
+
+  size
+}
