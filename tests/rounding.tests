@@ -1,6 +1,6 @@
-// Rounding decides no tie, win or loss.
+// Rounding decides no tie, win or loss, and refuses no episode at the limit.
 
-import analogs { Options, Record }
+import analogs { Options, Record, Settings }
 import random
 
 // Wins and losses against the last value, and then against the last cycle.
@@ -76,4 +76,30 @@ test "wins and losses are those of exact arithmetic, in any units" (seed: u64) {
   options = Options { lead_ups: [3], max_distance: 0.0, backtests: 12, cycles: [1, 2] }
   record = analogs.forecast(series, rng.between(1, 3), options: options).record
   expect tally(record) == exact_tally(record, walk)
+}
+
+test "overlapping episodes that are equally near tie, in any units" {
+  unit = each(1.0, 10.0, 0.1, 1e-250, 1e250)
+  series = in_units([1, 3, 3, 5, 5, 0, 1, 2, 3, 5, 6], unit)
+  expect analogs.forecast_with(series, 1, Settings { lead_up: 4 }) is :forecast(found)
+    and found.episodes.map(episode => episode.continues_at) == [4]
+    and (found.values[0] / unit).is_near(6.0, 1e-12)
+}
+
+test "an episode right at the limit is admitted, and isn't shown beyond it" {
+  unit = each(1.0, 10.0, 0.1, 1e-250, 1e250)
+  series = in_units([3, 0, 3, 3, 9, 5, 1, 5, 7], unit)
+  expect analogs.forecast_with(series, 1, Settings { lead_up: 4 }) is :forecast(found)
+    and 0.5 - 1e-12 <= found.episodes[0].distance <= 0.5
+    and (found.values[0] / unit).is_near(11.25, 1e-12)
+}
+
+test "of settings that saved the same error, those listed first win" {
+  unit = each(1.0, 10.0, 0.1, 1e-250, 1e250)
+  series = in_units([8, 7, 1, 0, 2, 6, 0, 4, 4, 3, 3, 3], unit)
+  options = Options { lead_ups: [3], max_episodes: [1], backtests: 1 }
+  report = analogs.forecast(series, 2, options: options)
+  expect report.settings.level == :mean
+  expect report.outcome is :forecast(found)
+    and found.values.map(value => (value / unit).round_to(12)) == [8.0, 2.0]
 }
