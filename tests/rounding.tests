@@ -1,6 +1,6 @@
 // Rounding decides no tie, win or loss, and refuses no episode at the limit.
 
-import analogs { Options, Record, Settings }
+import analogs { Channel, Options, Outcome, Record, Settings }
 import random
 
 // Wins and losses against the last value, and then against the last cycle.
@@ -102,4 +102,53 @@ test "of settings that saved the same error, those listed first win" {
   expect report.settings.level == :mean
   expect report.outcome is :forecast(found)
     and found.values.map(value => (value / unit).round_to(12)) == [8.0, 2.0]
+}
+
+// All that a report decided, with none of its figures.
+data Decisions { settings: List<Settings>, starts: List<List<Int>>, tally: List<Int> }
+
+fn decisions(report: analogs.Report) -> Decisions {
+  trials = report.record.trials
+  Decisions {
+    settings: trials.map(trial => trial.settings) + [report.settings],
+    starts: trials.map(trial => starts(trial.outcome)) + [starts(report.outcome)],
+    tally: tally(report.record),
+  }
+}
+
+fn starts(outcome: Outcome) -> List<Int> {
+  :forecast(forecast) = outcome else return []
+  forecast.episodes.map(episode => episode.start)
+}
+
+// Small whole numbers often tie, land on the limit, or lie at just a tenth of a channel's swing.
+test "changing units changes no episode, setting, refusal, win or loss" (seed: u64) {
+  var rng = random.new(seed)
+  size = rng.between(10, 60)
+  readings = if rng.chance(0.3) {
+    slow_walk(edit rng, size)
+  } else {
+    List.filled_by(size, _ => rng.below(5))
+  }
+
+  wind = List.filled_by(size, _ => [-10, -1, 0, 1, 10][rng.below(5)])
+  gaps = List.filled_by(rng.below(4), _ => rng.below(size))
+  horizon = rng.between(1, 3)
+  options = Options {
+    lead_ups: [2, 3, 4],
+    max_episodes: [3, 1],
+    context_weights: [0.1, 0.0],
+    max_distance: [0.0, 0.5, 1.0][rng.below(3)],
+    backtests: 4,
+    max_gap: rng.below(3),
+  }
+
+  all = [(1.0, 0.0), (0.1, 0.0), (1.8, 273.15), (-7e-250, 1e4)].map(((unit, level)) => {
+    var series = in_units(readings, unit, level)
+    for at in gaps { series[at] = F64.nan() }
+    values = in_units(wind, unit.abs(), level)
+    decisions(analogs.forecast(series, horizon, [Channel { name: "wind", values }], options))
+  })
+
+  for other in all[1..] { expect other == all[0] }
 }
