@@ -16,6 +16,7 @@ None.
 10. No part of a gap that's longer than I allowed is ever bridged.
 11. Among equally near episodes, none is favored just because the likeness ends right after it.
 12. A trace of noise in a resting channel's off readings moves a distance only by a trace, so long as the channel is still resting.
+13. Within the limits that README.md states, rounding decides no tie, win or loss, and refuses no episode at the limit.
 
 ## Other rules
 - Whole episodes mustn't overlap, lead-up and continuation together. They also end before the recent lead-up begins.
@@ -23,7 +24,7 @@ None.
 - The usual deviations come from the whole history, and not just from the episodes in step.
 - A channel value that was never seen before doesn't itself cause a refusal. A channel that had always been 0 takes its usual deviation from the new value, however large.
 - More than half of the recent lead-up has to be observed or bridged, in the series and in each channel that has any weight. An episode's lead-up needs a value, observed or bridged, wherever the recent one has either. So bridging a recent gap rules out an episode that has a longer gap in that place.
-- Rounding may decide between two lead-ups that lie on the same bridged line. One episode is enough, and then the range has no width.
+- One episode is enough, and then the range has no width.
 - An episode's weight is in proportion to 1 / (distance + 0.05).
 - The settings that saved the most absolute error against the last value win, and a refusal saves none. They must have answered at least half as many backtests as any others. Settings that need more history than there is can't win, unless all do. Then those that need least are reported.
 - A tie between settings goes to the lead-up that's listed first, and then in the same way by cycle, context weight, most episodes and level.

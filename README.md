@@ -123,7 +123,17 @@ Episodes are chosen nearest first. Among equally near ones, the package goes fro
 **Where many tie, those shown are only a sample.** After a quiet spell, hundreds of episodes may be equally near, and a rare event that followed a few of them may be missing from the range, or be in it by chance.
 
 ## Rounding
+**Distances** have a margin of 1e-9. Of the episodes that are still free, all that are within that of the nearest are tied, and are shown and weighted with its distance. One that's up to 1e-9 beyond `max_distance` counts as being right at it.
+
 **Errors.** Each trial has a `margin`, which is 1e-13 of the largest reading involved, for each step of the horizon. Those readings are its lead-up, what followed, and each of its episodes that isn't flat, and their signs are ignored. Total errors that differ by no more than the margin are neither a win nor a loss, against either rival. With readings of about a billion, that's 0.0001 a step.
+
+Between settings, such a draw saves nothing. One beats another only if it saved more by over the margins of both, added up over the backtests that they didn't draw. The first listed that isn't beaten wins.
+
+Neither rule depends on the units. These are their limits:
+- A real difference that's within a margin counts as none, and rounding can still decide one that's right at its edge.
+- Rounding can outgrow the margin for distances if readings are over about 100,000 times their usual deviation, unless they're exact, as whole numbers are. It can also do so at distances over about 1,000, or if a lead-up of thousands of readings begins with a spike.
+- It can outgrow the margin for errors with more than several hundred episodes or steps, though it seldom does. It can outgrow either if all of the readings are below about 1e-300.
+- In a channel that isn't resting, a bridged or computed value that misses the median only by rounding counts as a distance above 0. That can move its usual deviation.
 
 ## Limits
 - **A stuck meter or a fill value counts as observed.** A stretch that's stuck at 0, -9999 or 1e20 can pass as a precedent for a quiet present, and the jump when it recovered then swamps the forecast. Mark such readings as missing, with a NaN, before you call.

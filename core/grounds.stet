@@ -5,6 +5,7 @@ import ./formula
 import ./history { Channel, History }
 import ./lines
 import ./predict { Outcome, Settings }
+import ./rounding
 import ./search { Count }
 import ./selection { Candidate }
 
@@ -92,8 +93,8 @@ spec fn are_nearest(
   }
 }
 
-// They're separate episodes, in order, with their true distances. They account for every other
-// episode that's close enough.
+// They're separate episodes, in order, whose true distances tie with those shown. They account
+// for every other episode that's close enough.
 pub spec fn are_rightful(
   picks: [Candidate],
   series: [F64],
@@ -106,7 +107,9 @@ pub spec fn are_rightful(
     and selection.are_in_order(picks)
     and (every pick in picks {
       is_episode(series, lead_up, horizon, cycle, pick.start)
-        and pick.distance == distance(matched, settings, pick.start)
+        and pick.distance
+          <= distance(matched, settings, pick.start)
+          <= rounding.reach(pick.distance)
     })
     and every other: Candidate {
       if is_episode(series, lead_up, horizon, cycle, other.start)
@@ -118,7 +121,8 @@ pub spec fn are_rightful(
 }
 
 spec fn distance(history: History, settings: Settings, start: Int) -> F64 {
-  formula.distance(history, settings.lead_up, settings.context_weight, start)
+  measured = formula.distance(history, settings.lead_up, settings.context_weight, start)
+  rounding.drawn_in(measured, settings.max_distance)
 }
 
 // It's over before the recent lead-up begins, and its continuation was fully observed and starts a

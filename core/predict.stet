@@ -39,7 +39,7 @@ pub fn outcome(history: History, horizon: Count, settings: Settings) -> Outcome 
   nearest = {
     found = Search.new(matched, history.series, horizon, lead_up, cycle)
     proof search.lists_every_episode(
-      found, matched, history.series, lead_up, horizon, cycle, context_weight,
+      found, matched, history.series, lead_up, horizon, cycle, context_weight, max_distance,
     )
     found.nearest(context_weight, max_episodes, max_distance)
   } catch refusal {
@@ -135,6 +135,7 @@ fn outcomes_from(
   widest = alike.max_by(settings => settings.max_episodes) else panic("a group has no choices")
   proof search.lists_every_episode(
     found, matched, history.series, widest.lead_up, horizon, widest.cycle, widest.context_weight,
+    widest.max_distance,
   )
   nearest = found.nearest(
     widest.context_weight, widest.max_episodes, widest.max_distance,

@@ -3,8 +3,19 @@
 import ./history { is_observed }
 import ./predict { Outcome }
 
+// Distances have no units, so one margin serves them all.
+const distance_margin = 1e-9
+
 // It's a share of the readings' size, and leaves room for several hundred roundings.
 const error_margin = 1e-13
+
+// The farthest distance that ties with this one.
+pub fn reach(distance: F64) -> F64 { distance + distance_margin }
+
+// A distance that only rounding put beyond the limit is at the limit.
+pub fn drawn_in(distance: F64, limit: F64) -> F64 {
+  if limit < distance <= reach(limit) { limit } else { distance }
+}
 
 // The margin for total errors, in a trial of an outcome that was made just before reading `at`.
 pub fn margin_of(outcome: Outcome, series: [F64], at: Int) -> F64 {

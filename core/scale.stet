@@ -3,6 +3,7 @@
 
 import sorted
 import ./history { is_observed }
+import ./rounding { reach }
 
 // Returns the spread of the last `lead_up` readings, or the median spread of such stretches if
 // that's larger. A dramatic lead-up is then judged by its own size, and a quiet one isn't asked to
@@ -39,7 +40,7 @@ fn resting_swing(edit deviations: [F64], count: Size) -> F64? {
   left = deviations.size - count.ceil_div(100)
   if left <= 0 { return none }
   swing = nth_smallest(edit deviations, left - 1)
-  times_on = deviations.count(deviation => deviation / swing > 0.1)
+  times_on = deviations.count(deviation => deviation / swing > reach(0.1))
   if 2 * times_on <= count { swing } else { none }
 }
 

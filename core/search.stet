@@ -4,6 +4,7 @@ import ./distance
 import ./formula
 import ./grounds { has_no_gap, has_recent_gaps, is_episode, needs }
 import ./history { Channel, History, Weight, is_observed }
+import ./rounding
 import ./scale { is_mostly_observed }
 import ./selection { Candidate }
 
@@ -113,11 +114,11 @@ pub fn Search.nearest(
     }
   }
 
-  spec all = @candidates(context_weight)
+  spec all = @candidates(context_weight, max_distance)
 
   claim if succeeds {
     selection.are_in_order(result)
-      and (every pick in result { all.has(pick) })
+      and (every pick in result { selection.stands_for_one(pick, all) })
       and every candidate in all {
         if candidate.distance <= max_distance {
           selection.is_accounted_for(candidate, result, @episode_length, places)
@@ -133,16 +134,16 @@ pub fn Search.nearest(
 
   if context_weight > 0.0 and @unusable_channel is some(name) { fail :recent_gaps(name) }
 
-  candidates = @candidates(context_weight)
+  candidates = @candidates(context_weight, max_distance)
   chosen = selection.nearest_apart(candidates, @episode_length, places, max_distance)
   if chosen.is_empty() { fail why_none_is_close(candidates) }
   chosen
 }
 
-pub fn Search.candidates(self, context_weight: Weight) -> List<Candidate> {
+pub fn Search.candidates(self, context_weight: Weight, max_distance: F64) -> List<Candidate> {
   @stretches.map(stretch => Candidate {
     start: stretch.start,
-    distance: stretch.distance(context_weight),
+    distance: rounding.drawn_in(stretch.distance(context_weight), max_distance),
   })
 }
 
@@ -277,16 +278,20 @@ pub proof fn lists_every_episode(
   horizon: Int,
   cycle: Count,
   context_weight: Weight,
+  max_distance: F64,
 ) {
   require search.is_of(history, observed, lead_up, horizon, cycle)
 
-  spec all = search.candidates(context_weight)
+  spec all = search.candidates(context_weight, max_distance)
 
   claim every candidate in all {
     is_episode(observed, lead_up, horizon, cycle, candidate.start)
       and identical(
         candidate.distance,
-        formula.distance(history, lead_up, context_weight, candidate.start),
+        rounding.drawn_in(
+          formula.distance(history, lead_up, context_weight, candidate.start),
+          max_distance,
+        ),
       )
   }
 

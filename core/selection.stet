@@ -1,5 +1,7 @@
 // Chooses which of the possible episodes to rely on.
 
+import ./rounding { reach }
+
 // Popping one candidate from a heap costs about as much as scanning this many.
 const pop_cost = 64
 
@@ -8,7 +10,8 @@ pub data Candidate { start: Size, distance: F64 }
 
 // Takes the nearest candidates, then the nearest that don't overlap those, and so on, until there
 // are enough for `places`. Each covers `length` readings. A tie is always settled whole, so there
-// may be more than enough, and the first ones take the places.
+// may be more than enough, and the first ones take the places. Those that tie are all given
+// the distance of the nearest.
 pub fn nearest_apart(
   candidates: [Candidate],
   length: Int,
@@ -20,7 +23,10 @@ pub fn nearest_apart(
 
   claim result.is_empty()
     == every candidate in candidates { not candidate.distance <= max_distance }
-  claim every pick in result { pick.distance <= max_distance and candidates.has(pick) }
+  claim every pick in result {
+    pick.distance <= max_distance and stands_for_one(pick, candidates)
+  }
+
   claim are_separate(result, length) and are_in_order(result)
   claim every candidate in candidates {
     if candidate.distance <= max_distance { is_accounted_for(candidate, result, length, places) }
@@ -38,7 +44,7 @@ pub fn nearest_apart(
     tied = ties_with(nearest, edit open, candidates)
     for pick in reverse earliest_apart(tied, is_overlapped, length) {
       is_overlapped[max(pick.start - length + 1, 0)..pick.start + length].fill(true)
-      chosen.push(pick)
+      chosen.push(Candidate { ..pick, distance: nearest.distance })
     }
   }
 
@@ -48,10 +54,11 @@ pub fn nearest_apart(
 // Returns `nearest` and the open candidates that tie with it, earliest first. A large tie is
 // quicker to find among all of the candidates, and then nearer ones come with it.
 fn ties_with(nearest: Candidate, edit open: Heap<Candidate>, all: [Candidate]) -> List<Candidate> {
+  farthest = reach(nearest.distance)
   var tied: List<Candidate> = [nearest]
-  while open.peek() is some(next) and next.distance <= nearest.distance {
+  while open.peek() is some(next) and next.distance <= farthest {
     if tied.size > all.size / pop_cost {
-      return all.filter(candidate => candidate.distance <= nearest.distance)
+      return all.filter(candidate => candidate.distance <= farthest)
     }
 
     tied.push(next)
@@ -82,6 +89,12 @@ pub spec fn are_earliest_first(candidates: [Candidate]) -> Bool {
   }
 }
 
+pub spec fn stands_for_one(pick: Candidate, candidates: [Candidate]) -> Bool {
+  any candidate in candidates {
+    candidate.start == pick.start and pick.distance <= candidate.distance <= reach(pick.distance)
+  }
+}
+
 pub spec fn are_separate(picks: [Candidate], length: Int) -> Bool {
   every i, a in picks {
     every j, b in picks {
@@ -94,7 +107,7 @@ pub spec fn are_separate(picks: [Candidate], length: Int) -> Bool {
 pub spec fn are_in_order(picks: [Candidate]) -> Bool {
   every i, a in picks {
     every j, b in picks {
-      i >= j or a.distance < b.distance or (a.distance == b.distance and a.start > b.start)
+      i >= j or reach(a.distance) < b.distance or (a.distance == b.distance and a.start > b.start)
     }
   }
 }
@@ -107,14 +120,14 @@ pub spec fn is_accounted_for(
   places: Int,
 ) -> Bool {
   is_covered(candidate, picks, length)
-    or (picks.size >= places and every pick in picks { pick.distance < candidate.distance })
+    or (picks.size >= places and every pick in picks { reach(pick.distance) < candidate.distance })
 }
 
 // It overlaps a pick that's nearer, or one that ties with it and is no later.
 spec fn is_covered(candidate: Candidate, picks: [Candidate], length: Int) -> Bool {
   any pick in picks {
     -length < pick.start - candidate.start < length
-      and (pick.distance < candidate.distance
-        or (pick.distance == candidate.distance and pick.start <= candidate.start))
+      and (reach(pick.distance) < candidate.distance
+        or (pick.distance <= candidate.distance and pick.start <= candidate.start))
   }
 }

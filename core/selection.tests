@@ -19,6 +19,11 @@ test "of tied episodes that overlap, the earliest is kept, unless it overlaps a 
   expect starts([0.1, 0.2, 0.2, 0.2, 0.2, 0.2] + far, 2) == [0, 4, 2]
 }
 
+test "a tie reaches only as far as the margin from the nearest that's still free" {
+  expect starts([0.2, 0.2 + 6e-10, 0.2 + 12e-10, 0.2 + 18e-10], 1) == [1, 0, 3, 2]
+  expect starts([0.1, 0.2, 0.2 + 12e-10, 0.2 + 6e-10], 2) == [0, 2]
+}
+
 test "the largest distance is allowed, and nothing beyond it" {
   expect starts([0.5, 0.5000001, F64.infinity(), F64.nan()], 1) == [0]
 }

@@ -1,10 +1,11 @@
 // Chooses settings by how they would have done at earlier points.
 
-import ./accuracy
+import ./accuracy { Errors }
 import ./blend { Level }
 import ./grounds { needs }
 import ./history { History, Weight }
 import ./predict { Distance, Settings }
+import ./rounding
 import ./search { Count, LeadUp, readings_needed }
 
 // A short horizon still needs lead-ups that are long enough to have a recognizable shape.
@@ -141,9 +142,23 @@ pub fn Plan.points_in(self, size: Size, limit: Int) -> Int {
   min(limit, max(size - 1, 0) / @horizon)
 }
 
-// One backtest of each of a plan's choices. A gain is how much less error the choice made than
-// repeating the last value did, and is none if it declined.
-pub data Round { gains: List<F64?> }
+// How much less error a choice made than repeating the last value did, give or take `margin`.
+pub data Gain { saved: F64, margin: F64 }
+
+// A draw saves exactly nothing. So one huge reading, beside which every choice draws, doesn't blur
+// what the other backtests found.
+fn Gain.new(errors: Errors, margin: F64) -> Gain {
+  spec lead = errors.last_value - errors.forecast
+
+  claim if lead.abs() <= margin { result.saved == 0.0 and result.margin == 0.0 }
+  claim if lead.abs() > margin >= 0.0 { result.saved == lead and result.margin == margin }
+
+  saved = rounding.saved(errors.forecast, errors.last_value, margin)
+  Gain { saved, margin: if saved == 0.0 { 0.0 } else { margin } }
+}
+
+// One backtest of each of a plan's choices. A choice that declined has no gain.
+pub data Round { gains: List<Gain?> }
 
 // Holds back the last horizon of a history, and forecasts it from the rest with each choice.
 pub fn last_round(history: History, plan: Plan) -> Round {
@@ -155,7 +170,8 @@ pub fn last_round(history: History, plan: Plan) -> Round {
   // The held-back readings only judge the forecasts, and play no part in making them.
   claim result.gains.size == made.size and every choice, gain in result.gains {
     if accuracy.of(made[choice], history.series, cut) is some(errors) {
-      gain is some(saved) and identical(saved, errors.last_value - errors.forecast)
+      gain is some(found)
+        and identical(found, Gain(errors, rounding.margin_of(made[choice], history.series, cut)))
     } else {
       gain is none
     }
@@ -163,7 +179,8 @@ pub fn last_round(history: History, plan: Plan) -> Round {
 
   at = history.series.size - plan.horizon
   gains = predict.outcomes(history.before(at), plan.horizon, plan.choices).map(outcome => {
-    accuracy.of(outcome, history.series, at).map(errors => errors.last_value - errors.forecast)
+    accuracy.of(outcome, history.series, at)
+      .map(errors => Gain(errors, rounding.margin_of(outcome, history.series, at)))
   })
 
   Round { gains }
@@ -188,9 +205,9 @@ pub spec fn are_rounds(results: [Round], history: History, plan: Plan, limit: In
   }
 }
 
-// Of the choices that suit a history of `size` readings, returns the one that gained most, or the
-// first of those that tie. It has to have answered at least half as often as any other, or on a
-// hard series one could win just by declining.
+// Of the choices that suit a history of `size` readings, returns the first that no other beat by
+// more than rounding. It has to have answered at least half as often as any other, or on a hard
+// series one could win just by declining.
 pub fn best(plan: Plan, size: Size, results: [Round]) -> Settings {
   claim suits(result, plan, size)
   claim any winner in 0..plan.choices.size {
@@ -204,8 +221,10 @@ pub fn best(plan: Plan, size: Size, results: [Round]) -> Settings {
     .filled_by(plan.choices.size, choice => total_of(choice, results))
     .filter(total => needed[total.choice] <= max(size, least))
   most_answers = totals.map(total => total.answers).max() else panic("no choice suits")
-  winner = totals.min_by(total => (2 * total.answers < most_answers, -total.gain))
-    else panic("no choice suits")
+  running = totals.filter(total => 2 * total.answers >= most_answers)
+  leader = running.min_by(total => -total.least) else panic("no choice suits")
+  winner =
+    running.first_where(total => not leader.least > total.most) else panic("the leader beat itself")
   plan.choices[winner.choice]
 }
 
@@ -216,27 +235,39 @@ pub spec fn suits(settings: Settings, plan: Plan, size: Int) -> Bool {
     or every other in plan.choices { needed <= needs(other.lead_up, plan.horizon, other.cycle) }
 }
 
-data Total { choice: Int, answers: Int, gain: F64 }
+// All of a choice's gains add up to somewhere from `least` to `most`.
+data Total { choice: Int, answers: Int, least: F64, most: F64 }
 
 fn total_of(choice: Int, results: [Round]) -> Total {
   claim result.choice == choice and result.answers == gains_by(choice, results).size
-  claim identical(result.gain, gains_by(choice, results).sum())
+  claim identical((result.least, result.most), bounds(gains_by(choice, results)))
 
   gains = results.filter_map(round => round.gains[choice])
-  Total { choice, answers: gains.size, gain: gains.sum() }
+  saved = gains.sum(gain => gain.saved)
+  margin = gains.sum(gain => gain.margin)
+  Total { choice, answers: gains.size, least: saved - margin, most: saved + margin }
 }
 
-// Of the choices that are in the running, it gained the most, and more than any before it.
-// The limit on readings should keep every total a number, but that's beyond the prover.
+// Of the choices that are in the running, it's the first that wasn't beaten.
 pub spec fn wins(winner: Int, plan: Plan, size: Int, results: [Round]) -> Bool {
-  if any choice in 0..plan.choices.size { gains_by(choice, results).sum().is_nan() } { return true }
-  most = gains_by(winner, results).sum()
-  is_in_the_running(winner, plan, size, results) and every other in 0..plan.choices.size {
-    gain = gains_by(other, results).sum()
-    if is_in_the_running(other, plan, size, results) {
-      gain < most or (gain == most and other >= winner)
+  is_in_the_running(winner, plan, size, results)
+    and not is_beaten(winner, plan, size, results)
+    and every earlier in 0..winner {
+      if is_in_the_running(earlier, plan, size, results) { is_beaten(earlier, plan, size, results) }
     }
+}
+
+// Another in the running saved more, even allowing for both of their margins.
+spec fn is_beaten(choice: Int, plan: Plan, size: Int, results: [Round]) -> Bool {
+  any other in 0..plan.choices.size {
+    is_in_the_running(other, plan, size, results)
+      and bounds(gains_by(other, results)).0 > bounds(gains_by(choice, results)).1
   }
+}
+
+spec fn bounds(gains: [Gain]) -> (F64, F64) {
+  (saved, margin) = (gains.sum(gain => gain.saved), gains.sum(gain => gain.margin))
+  (saved - margin, saved + margin)
 }
 
 // It suits the history, and answered at least half as often as any other that does.
@@ -250,7 +281,7 @@ spec fn is_in_the_running(choice: Int, plan: Plan, size: Int, results: [Round]) 
     }
 }
 
-spec fn gains_by(choice: Int, results: [Round]) -> [F64] {
+spec fn gains_by(choice: Int, results: [Round]) -> [Gain] {
   results.filter_map(round => if 0 <= choice < round.gains.size {
     round.gains[choice]
   } else {

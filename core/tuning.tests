@@ -8,14 +8,23 @@ fn two_choices() -> Plan {
   Plan.new(1, Options { lead_ups: [2, 4], max_episodes: [3], levels: [:mean] }, false)
 }
 
-fn winning_lead_up(gains: [(F64?, F64?)]) -> Int {
-  best(two_choices(), 200, gains.map(((short, long)) => Round { gains: [short, long] })).lead_up
+fn winning_lead_up(gains: [(F64?, F64?)], margin: F64 = 0.0) -> Int {
+  results = gains.map(((short, long)) => Round {
+    gains: [short, long].map(gain => gain.map(saved => Gain { saved, margin })),
+  })
+
+  best(two_choices(), 200, results).lead_up
 }
 
 test "the largest total gain wins, and the first choice wins a tie" {
   expect winning_lead_up([(2.0, 1.0), (2.0, 4.0)]) == 4
   expect winning_lead_up([(2.0, 1.0), (2.0, 3.0)]) == 2
   expect winning_lead_up([]) == 2
+}
+
+test "totals tie if they differ by no more than all of their margins" {
+  expect winning_lead_up([(1.0, 2.0), (2.0, 2.0)], margin: 0.25) == 2
+  expect winning_lead_up([(1.0, 2.0), (2.0, 2.0)], margin: 0.24) == 4
 }
 
 test "a choice can't win by declining most of the time" {
@@ -40,8 +49,9 @@ test "a round's shared work gives each choice the gain that it would get alone" 
 
   gains = last_round(history, plan).gains
   for choice, settings in plan.choices {
-    errors = accuracy.of(predict.outcome(history.before(58), 2, settings), series, 58)
-    expect gains[choice] == errors.map(both => both.last_value - both.forecast)
+    outcome = predict.outcome(history.before(58), 2, settings)
+    margin = rounding.margin_of(outcome, series, 58)
+    expect gains[choice] == accuracy.of(outcome, series, 58).map(errors => Gain(errors, margin))
   }
 }
 

@@ -30,14 +30,7 @@ fn channel_values(edit rng: random.Rng, size: Int) -> List<F64> {
 
 fn checked_outcome(series: [F64], horizon: Int, settings: Settings, context: [Channel]) -> Outcome {
   outcome = analogs.forecast_with(series, horizon, settings, context)
-
-  // Two lead-ups on the same bridged line have the same shape, so rounding may put either first.
-  favored = match outcome {
-    :forecast(found) if settings.max_gap > 0 => found.episodes.map(episode => episode.start)
-    else => []
-  }
-
-  expect plain.agree(outcome, plain.outcome(series, horizon, settings, context, favored))
+  expect plain.agree(outcome, plain.outcome(series, horizon, settings, context))
   outcome
 }
 
@@ -130,8 +123,12 @@ test "the limit admits an episode at just that distance, and a refusal names it"
   expect analogs.forecast_with(series, 2, just_enough) is :forecast(found)
     and found.episodes.map(episode => episode.distance) == [nearest]
 
-  just_under = Settings { ..strict, max_distance: F64.from_bits(nearest.bits() - 1) }
-  expect analogs.forecast_with(series, 2, just_under) == :declined(:nothing_close(nearest))
+  just_under = Settings { ..strict, max_distance: each(nearest.nextafter(0.0), nearest - 0.9e-9) }
+  expect analogs.forecast_with(series, 2, just_under) is :forecast(found)
+    and found.episodes.map(episode => episode.distance) == [just_under.max_distance]
+
+  too_low = Settings { ..strict, max_distance: nearest - 1.1e-9 }
+  expect analogs.forecast_with(series, 2, too_low) == :declined(:nothing_close(nearest))
 }
 
 test "units and levels change no episode" (seed: u64) {

@@ -3,15 +3,8 @@
 
 import analogs { Channel, Episode, Forecast, Outcome, Settings }
 
-// What `analogs.forecast_with` should return, apart from rounding. An episode whose start is in
-// `favored` beats any other that only rounding could tell it from.
-pub fn outcome(
-  series: [F64],
-  horizon: Int,
-  settings: Settings,
-  context: [Channel],
-  favored: [Int] = [],
-) -> Outcome {
+// What `analogs.forecast_with` should return, apart from rounding.
+pub fn outcome(series: [F64], horizon: Int, settings: Settings, context: [Channel]) -> Outcome {
   lead_up = settings.lead_up
   needed = readings_needed(settings, horizon)
   if series.size < needed { return :declined(:too_little_history(needed)) }
@@ -26,38 +19,30 @@ pub fn outcome(
     if has_recent_gaps(channel.values, lead_up) { return :declined(:recent_gaps(channel.name)) }
   }
 
-  ranked = complete_episodes(series, joined, horizon, settings, channels).sorted_by(episode => {
-    edge = if favored.has(episode.start) { 1e-12 } else { 0.0 }
-    episode.distance - edge
-  })
-
+  ranked = complete_episodes(series, joined, horizon, settings, channels)
+    .sorted_by(episode => episode.distance)
   nearest = ranked.first() else return :declined(:no_complete_episode)
   if nearest.distance > settings.max_distance { return :declined(:nothing_close(nearest.distance)) }
 
-  var chosen = choose(
-    ranked.filter(episode => episode.distance <= settings.max_distance),
-    settings.max_episodes,
-    favored,
-  )
+  close = ranked.filter(episode => episode.distance <= settings.max_distance)
+  var chosen = choose(close, settings.max_episodes)
+  for edit episode in chosen { episode.weight = 1.0 / (episode.distance + 0.05) }
   total = chosen.sum(episode => episode.weight)
   for edit episode in chosen { episode.weight /= total }
   :forecast(blend(series, horizon, chosen))
 }
 
 // The episodes are ranked nearest first.
-fn choose(ranked: [Episode], places: Int, favored: [Int]) -> List<Episode> {
+fn choose(ranked: [Episode], places: Int) -> List<Episode> {
   var chosen = List<Episode>()
   while chosen.size < places {
     free = ranked.filter(episode => is_apart(episode, chosen))
     nearest = free.first() else break
-    tied = free.filter(
-      episode => episode.distance == nearest.distance
-        and favored.has(episode.start) == favored.has(nearest.start)
-    )
+    tied = free.filter(episode => episode.distance - nearest.distance <= 1e-9)
 
     var kept = List<Episode>()
     for episode in tied.sorted_by(episode => episode.start) {
-      if is_apart(episode, kept) { kept.push(episode) }
+      if is_apart(episode, kept) { kept.push(Episode { ..episode, distance: nearest.distance }) }
     }
 
     chosen.extend(kept.reversed().first_items(places - chosen.size))
@@ -118,8 +103,8 @@ fn has_recent_gaps(values: [F64], lead_up: Int) -> Bool {
   2 * present(values.last_items(lead_up)).size <= lead_up
 }
 
-// Every episode that's in step and lacks no reading that it needs. The weights don't add up to 1
-// yet. `joined` and the channels have their short gaps bridged.
+// Every episode that's in step and lacks no reading that it needs. They have no weights yet.
+// `joined` and the channels have their short gaps bridged.
 fn complete_episodes(
   series: [F64],
   joined: [F64],
@@ -146,20 +131,14 @@ fn complete_episodes(
       square += settings.context_weight * channel.weight * apart * apart
     }
 
-    distance = square.sqrt()
+    beyond = square.sqrt() - settings.max_distance
+    distance = if 0.0 < beyond <= 1e-9 { settings.max_distance } else { square.sqrt() }
     shift = match settings.level {
       :mean => mean(gaps)
       :last_reading => gaps[gaps.size - 1]
     }
 
-    episodes.push(Episode {
-      start,
-      continues_at,
-      end,
-      distance,
-      weight: 1.0 / (distance + 0.05),
-      shift,
-    })
+    episodes.push(Episode { start, continues_at, end, distance, weight: 0.0, shift })
   }
 
   episodes
@@ -206,7 +185,9 @@ fn channel_scale(values: [F64]) -> F64 {
   var left = copy all
   while 100 * (all.size - left.size) < all.size { _ = left.pop() }
   swing = left.last() else 0.0
-  if swing > 0.0 and 2 * all.count(gap => gap <= swing / 10.0) >= all.size { return swing / 4.0 }
+  if swing > 0.0 and 2 * all.count(gap => gap <= swing * 0.100000001) >= all.size {
+    return swing / 4.0
+  }
 
   gaps = all.filter(gap => gap > 0.0)
   if gaps.is_empty() { 0.0 } else { 1.4826 * median(gaps) }

@@ -29,20 +29,29 @@ pub fn best_settings(
   choices = usable(combinations(horizon, options, not context.is_empty()), series.size, horizon)
   answers = choices.map(settings => {
     points(series.size, horizon, options.backtests)
-      .filter_map(at => trial(series, horizon, context, settings, at, 1).errors)
+      .map(at => trial(series, horizon, context, settings, at, 1))
+      .filter(past => past.errors is not none)
   })
 
-  var winner: Settings? = none, most_saved = -F64.infinity()
+  var running = List<(Settings, F64, F64)>()
   for index, own in answers {
     if answers.any(other => other.size > 2 * own.size) { continue }
-    saved = own.sum(errors => errors.last_value - errors.forecast)
-    if saved > most_saved {
-      winner = choices[index]
-      most_saved = saved
+    decided = own.filter(past => saved_in(past).abs() > past.margin)
+    running.push((choices[index], decided.sum(saved_in), decided.sum(past => past.margin)))
+  }
+
+  for (settings, saved, margin) in running {
+    if running.all(((_, more, its_margin)) => more - saved <= margin + its_margin) {
+      return settings
     }
   }
 
-  winner else panic("no settings won")
+  panic("no settings won")
+}
+
+fn saved_in(past: Trial) -> F64 {
+  errors = past.errors else panic("a refusal has no errors")
+  errors.last_value - errors.forecast
 }
 
 // Forecasts from the readings before `at`, and compares that with those that followed.

@@ -104,6 +104,11 @@ test "of settings that saved the same error, those listed first win" {
     and found.values.map(value => (value / unit).round_to(12)) == [8.0, 2.0]
 }
 
+test "a fill value in one backtest doesn't tie settings that the others told apart" {
+  series = List.filled_by(60, at => F64(at % 4)) + [1e20]
+  expect analogs.forecast(series, 1, options: Options { lead_ups: [2, 4] }).settings.lead_up == 4
+}
+
 // All that a report decided, with none of its figures.
 data Decisions { settings: List<Settings>, starts: List<List<Int>>, tally: List<Int> }
 
