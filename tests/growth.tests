@@ -43,3 +43,12 @@ test "a gap that's nearly as long as the series is bridged in time, or left in t
     :declined(reason) => expect settings.max_gap < size and reason == :no_complete_episode
   }
 }
+
+test "no time goes on episodes that are out of step, in the series or in a channel" {
+  series = readings(each(:flat, :noisy))
+  (lead_up, horizon) = each((size / 4, 1), (size / 8, size / 4))
+  (cycle, max_gap) = each((1440, 0), (10_080, 2), (size / 2, 0))
+  settings = analogs.Settings { lead_up, max_distance: 9.0, cycle, max_gap }
+  context = [Channel { name: "echo", values: series }]
+  expect analogs.forecast_with(series, horizon, settings, context) is :forecast(_)
+}
