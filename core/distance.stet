@@ -1,6 +1,6 @@
 // How far each earlier stretch is from the last `lead_up` readings.
 //
-// Each function returns a squared distance for the stretches that start at `0..count`. Readings
+// Each function returns a squared distance for the stretch at each of `starts`. Readings
 // that the recent lead-up lacks are skipped. But a stretch that lacks one that the recent lead-up
 // has gets a NaN, since its gap could hide the very thing that makes the present unusual.
 
@@ -12,11 +12,12 @@ import ./scale
 const batch_size = 16
 
 // Compares shapes: a constant offset between two stretches counts for nothing.
-pub fn of_shapes(series: [F64], lead_up: Int, count: Int) -> List<F64> {
-  require lead_up >= 1, 0 <= count <= series.size - lead_up
+pub fn of_shapes(series: [F64], lead_up: Int, starts: [Size]) -> List<F64> {
+  require 1 <= lead_up <= series.size, span(starts) <= series.size - lead_up
+  proved require are_rising(starts)
 
-  claim result.size == count and every start, square in result {
-    identical(square, formula.shape_square(series, lead_up, start))
+  claim result.size == starts.size and every index, square in result {
+    identical(square, formula.shape_square(series, lead_up, starts[index]))
   }
 
   recent = series.last_items(lead_up)
@@ -27,25 +28,39 @@ pub fn of_shapes(series: [F64], lead_up: Int, count: Int) -> List<F64> {
   // them would round their differences away.
   origin = recent.find_where(is_observed) else panic("the recent lead-up has no readings")
   shape = recent.map(reading => reading - recent[origin])
-  (sums, squares) = sum_differences(series, shape, series[origin..origin + count], reciprocal(unit))
-  List.filled_by(count, start => {
-    rescaled(variance(sums[start] / pairs, squares[start] / pairs), unit)
+  offsets = series[origin..origin + span(starts)]
+  measure(starts, series, shape, offsets, reciprocal(unit), ((sum, square)) => {
+    rescaled(variance(sum / pairs, square / pairs), unit)
   })
 }
 
 // Compares values as they are: a hot day isn't like a cold one that has the same shape.
-pub fn of_values(values: [F64], lead_up: Int, count: Int) -> List<F64> {
-  require lead_up >= 1, 0 <= count <= values.size - lead_up
+pub fn of_values(values: [F64], lead_up: Int, starts: [Size]) -> List<F64> {
+  require 1 <= lead_up <= values.size, span(starts) <= values.size - lead_up
+  proved require are_rising(starts)
 
-  claim result.size == count and every start, square in result {
-    identical(square, formula.channel_square(values, lead_up, start))
+  claim result.size == starts.size and every index, square in result {
+    identical(square, formula.channel_square(values, lead_up, starts[index]))
   }
 
   recent = values.last_items(lead_up)
   unit = scale.of_channel(values)
   pairs = F64(recent.count(is_observed))
-  (_, squares) = sum_differences(values, recent, List.filled(count, 0.0), reciprocal(unit))
-  squares.map(square => rescaled(square / pairs, unit))
+  offsets = List.filled(span(starts), 0.0)
+  measure(starts, values, recent, offsets, reciprocal(unit), ((_, square)) => {
+    rescaled(square / pairs, unit)
+  })
+}
+
+// How many stretches there are, up to the latest that's wanted.
+fn span(starts: [Size]) -> Int {
+  if starts.last() is some(latest) { latest + 1 } else { 0 }
+}
+
+pub spec fn are_rising(starts: [Size]) -> Bool {
+  every i, a in starts {
+    every j, b in starts { i >= j or a < b }
+  }
 }
 
 // The reciprocal of a smaller unit could overflow, so `rescaled` makes up the rest afterward.
@@ -65,8 +80,42 @@ fn variance(mean: F64, mean_square: F64) -> F64 {
 }
 
 // For each start, takes its offset from its readings, and adds up their scaled differences from
-// `recent`, and the squares of those.
-simd fn sum_differences(
+// `recent`, and the squares of those. `finish` turns the two sums into a squared distance.
+inline fn measure(
+  starts: [Size],
+  values: [F64],
+  recent: [F64],
+  offsets: [F64],
+  per_unit: F64,
+  finish: pure fn((F64, F64)) -> F64,
+) -> List<F64> {
+  // A whole batch costs about as much as one stretch by itself.
+  if starts.size < offsets.size / batch_size {
+    return starts.map(start => finish(sum_one(values, recent, start, offsets[start], per_unit)))
+  }
+
+  (sums, squares) = sum_all(values, recent, offsets, per_unit)
+  starts.map(start => finish((sums[start], squares[start])))
+}
+
+fn sum_one(values: [F64], recent: [F64], start: Size, offset: F64, per_unit: F64) -> (F64, F64) {
+  claim identical(result, formula.sums(values, recent, start, offset, per_unit, recent.size))
+
+  var sum = 0.0, square = 0.0
+  for step, reading in recent {
+    invariant identical((sum, square), formula.sums(values, recent, start, offset, per_unit, step))
+
+    if not is_observed(reading) { continue }
+    difference = (values[start + step] - offset - reading) * per_unit
+    sum += difference
+    square += difference * difference
+  }
+
+  (sum, square)
+}
+
+// Does the same for every start that has an offset, a batch at a time.
+simd fn sum_all(
   values: [F64],
   recent: [F64],
   offsets: [F64],

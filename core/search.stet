@@ -76,10 +76,14 @@ pub fn Search.new(
   if not is_mostly_observed(series.last_items(lead_up)) { fail :recent_gaps(none) }
 
   count = series.size - needed + 1
-  shapes = distance.of_shapes(series, lead_up, count)
-  contexts = context_distances(history.context, lead_up, count)
-  stretches = usable_starts(observed, lead_up, horizon, cycle, count)
-    .map(start => Stretch { start, shape: shapes[start], context: contexts[start] })
+  starts = usable_starts(observed, lead_up, horizon, cycle, count)
+  shapes = distance.of_shapes(series, lead_up, starts)
+  contexts = context_distances(history.context, lead_up, starts)
+  stretches = List.filled_by(starts.size, index => Stretch {
+    start: starts[index],
+    shape: shapes[index],
+    context: contexts[index],
+  })
 
   Search {
     episode_length: lead_up + horizon,
@@ -215,16 +219,16 @@ fn is_in_step(continues_at: Int, forecast_point: Size, cycle: Count) -> Bool {
   cycle == 1 or (forecast_point - continues_at) % cycle == 0
 }
 
-fn context_distances(context: [Channel], lead_up: LeadUp, count: Size) -> List<F64> {
-  claim result.size == count and every start, total in result {
-    identical(total, formula.context_square(context, lead_up, start))
+fn context_distances(context: [Channel], lead_up: LeadUp, starts: [Size]) -> List<F64> {
+  claim result.size == starts.size and every index, total in result {
+    identical(total, formula.context_square(context, lead_up, starts[index]))
   }
 
-  var totals = List.filled(count, 0.0)
+  var totals = List.filled(starts.size, 0.0)
   for channel in context {
     if channel.weight == 0.0 { continue }
-    squares = distance.of_values(channel.values, lead_up, count)
-    for start, edit total in totals { total += channel.weight * squares[start] }
+    squares = distance.of_values(channel.values, lead_up, starts)
+    for index, edit total in totals { total += channel.weight * squares[index] }
   }
 
   totals
