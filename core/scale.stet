@@ -28,7 +28,8 @@ pub fn of_channel(values: [F64]) -> F64 {
 
   // Readings that equal the median are left out, or a flag that's very seldom set would have no
   // scale.
-  var deviations = observed.map(value => (value - center).abs())
+  var deviations = observed
+  for edit value in deviations { value = (value - center).abs() }
   deviations.retain(deviation => deviation > 0.0)
   if resting_swing(edit deviations, count) is some(swing) { return swing / 4.0 }
   1.4826 * (median(edit deviations) else 0.0)  // The ratio of the two in a normal distribution.

@@ -2,8 +2,8 @@
 
 import ./rounding { reach }
 
-// Popping one candidate from a heap costs about as much as scanning this many.
-const pop_cost = 64
+// Taking one candidate from a large heap costs about as much as scanning this many.
+const pop_cost = 256
 
 // A possible episode: where its lead-up starts, and how far that is from the recent lead-up.
 pub data Candidate { start: Size, distance: F64 }
