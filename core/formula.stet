@@ -4,11 +4,41 @@
 import ./history { Channel, History }
 import ./scale
 
-pub spec fn distance(history: History, lead_up: Int, context_weight: F64, start: Int) -> F64 {
+pub spec fn distance(
+  history: History,
+  lead_up: Int,
+  context_weight: F64,
+  limit: F64,
+  start: Int,
+) -> F64 {
   shape = shape_square(history.series, lead_up, start)
   context = context_square(history.context, lead_up, start)
-  if context_weight == 0.0 { shape.sqrt() } else { (shape + context_weight * context).sqrt() }
+  combined(shape, context, context_weight, limit)
 }
+
+// A distance that's barely beyond the limit counts as the limit.
+spec fn combined(shape: F64, context: F64, weight: F64, limit: F64) -> F64 {
+  opaque
+
+  root = if weight == 0.0 { shape.sqrt() } else { (shape + weight * context).sqrt() }
+  if limit < root <= limit + 1e-9 { limit } else { root }
+}
+
+// Settings that are equal may still differ in the sign of a zero, which changes no distance.
+pub proof fn ignores_signs_of_zeros(weights: (F64, F64), limits: (F64, F64)) {
+  require weights.0 == weights.1, limits.0 == limits.1
+
+  claim every shape: F64 {
+    every context: F64 {
+      are_equal(
+        combined(shape, context, weights.0, limits.0),
+        combined(shape, context, weights.1, limits.1),
+      )
+    }
+  }
+}
+
+pub spec fn are_equal(a: F64, b: F64) -> Bool { a == b or (a.is_nan() and b.is_nan()) }
 
 // Every channel that has a weight adds its part.
 pub spec fn context_square(context: [Channel], lead_up: Int, start: Int) -> F64 {

@@ -102,6 +102,8 @@ pub spec fn are_rightful(
   horizon: Int,
   settings: Settings,
 ) -> Bool {
+  opaque
+
   Settings { lead_up, max_episodes, max_distance, cycle, .. } = settings
   selection.are_separate(picks, lead_up + horizon)
     and selection.are_in_order(picks)
@@ -113,16 +115,48 @@ pub spec fn are_rightful(
     })
     and every other: Candidate {
       if is_episode(series, lead_up, horizon, cycle, other.start)
-          and identical(other.distance, distance(matched, settings, other.start))
+          and other.distance == distance(matched, settings, other.start)
           and other.distance <= max_distance {
         selection.is_accounted_for(other, picks, lead_up + horizon, max_episodes)
       }
     }
 }
 
+// Picks from a list of every episode are rightful, if they were made for at least enough places.
+pub proof fn picks_are_rightful(
+  picks: [Candidate],
+  all: [Candidate],
+  places: Int,
+  series: [F64],
+  matched: History,
+  horizon: Int,
+  settings: Settings,
+) {
+  spec length = settings.lead_up + horizon
+
+  require places >= settings.max_episodes, horizon >= 1
+  require every other in all {
+    is_episode(series, settings.lead_up, horizon, settings.cycle, other.start)
+      and formula.are_equal(other.distance, distance(matched, settings, other.start))
+      and if other.distance <= settings.max_distance {
+        selection.is_accounted_for(other, picks, length, places)
+      }
+  }
+
+  require every start in 0..series.size {
+    if is_episode(series, settings.lead_up, horizon, settings.cycle, start) {
+      any other in all { other.start == start }
+    }
+  }
+
+  require selection.are_separate(picks, length), selection.are_in_order(picks)
+  require every pick in picks { selection.stands_for_one(pick, all) }
+
+  claim are_rightful(picks, series, matched, horizon, settings)
+}
+
 spec fn distance(history: History, settings: Settings, start: Int) -> F64 {
-  measured = formula.distance(history, settings.lead_up, settings.context_weight, start)
-  rounding.drawn_in(measured, settings.max_distance)
+  formula.distance(history, settings.lead_up, settings.context_weight, settings.max_distance, start)
 }
 
 // It's over before the recent lead-up begins, and its continuation was fully observed and starts a

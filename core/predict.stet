@@ -1,6 +1,7 @@
 // One forecast, from one history and one choice of settings.
 
 import ./blend { Episode, Forecast, Level }
+import ./formula
 import ./gaps { Bridged }
 import ./grounds
 import ./history { History, Weight }
@@ -46,6 +47,7 @@ pub fn outcome(history: History, horizon: Count, settings: Settings) -> Outcome 
     return :declined(refusal)
   }
 
+  prove grounds.are_rightful(nearest, history.series, matched, horizon, settings)
   chosen = nearest.first_items(max_episodes)
   :forecast(blend.of(history.series, matched.series, chosen, lead_up, horizon, level))
 }
@@ -140,6 +142,15 @@ fn outcomes_from(
   nearest = found.nearest(
     widest.context_weight, widest.max_episodes, widest.max_distance,
   ) catch refusal {
+    prove every settings in alike {
+      grounds.justify(:declined(refusal), history, horizon, settings)
+    } by {
+      formula.ignores_signs_of_zeros(
+        (widest.context_weight, settings.context_weight),
+        (widest.max_distance, settings.max_distance),
+      )
+    }
+
     return List.filled(alike.size, Outcome.declined(refusal))
   }
 
@@ -147,6 +158,19 @@ fn outcomes_from(
     chosen = nearest.first_items(settings.max_episodes)
     forecast =
       blend.of(history.series, matched.series, chosen, settings.lead_up, horizon, settings.level)
+    proof formula.ignores_signs_of_zeros(
+      (widest.context_weight, settings.context_weight),
+      (widest.max_distance, settings.max_distance),
+    )
+    proof grounds.picks_are_rightful(
+      nearest,
+      found.candidates(widest.context_weight, widest.max_distance),
+      widest.max_episodes,
+      history.series,
+      matched,
+      horizon,
+      settings,
+    )
     prove promises.are_kept(:forecast(forecast), history.series, horizon, settings)
     prove grounds.justify(:forecast(forecast), history, horizon, settings)
     Outcome.forecast(forecast)

@@ -50,6 +50,9 @@ pub type Search {
   // A channel whose recent lead-up has too many gaps to be compared.
   unusable_channel: Text?,
 }
+  claim every i, a in @stretches {
+    every j, b in @stretches { i >= j or a.start < b.start }
+  }
 
 // Lead-ups are compared in `history`, whose gaps may be bridged. Continuations have to be whole in
 // `observed`, which is its series as the caller gave it.
@@ -184,6 +187,7 @@ fn usable_starts(
   cycle: Count,
   count: Size,
 ) -> List<Size> {
+  claim distance.are_rising(result)
   claim every start in result {
     start < count
       and has_no_gap(series, start + lead_up, start + lead_up + horizon)
@@ -199,6 +203,8 @@ fn usable_starts(
 
   var starts = List<Size>(), unbroken_from: Int = lead_up
   for at in lead_up..lead_up + horizon + count - 1 {
+    invariant distance.are_rising(starts)
+    invariant every start in starts { start + lead_up + horizon <= at }
     invariant has_no_gap(series, unbroken_from, at)
     invariant unbroken_from == lead_up
       or (lead_up < unbroken_from <= at and series[unbroken_from - 1].is_nan())
@@ -220,6 +226,8 @@ fn is_in_step(continues_at: Int, forecast_point: Size, cycle: Count) -> Bool {
 }
 
 fn context_distances(context: [Channel], lead_up: LeadUp, starts: [Size]) -> List<F64> {
+  proved require distance.are_rising(starts)
+
   claim result.size == starts.size and every index, total in result {
     identical(total, formula.context_square(context, lead_up, starts[index]))
   }
@@ -292,10 +300,7 @@ pub proof fn lists_every_episode(
     is_episode(observed, lead_up, horizon, cycle, candidate.start)
       and identical(
         candidate.distance,
-        rounding.drawn_in(
-          formula.distance(history, lead_up, context_weight, candidate.start),
-          max_distance,
-        ),
+        formula.distance(history, lead_up, context_weight, max_distance, candidate.start),
       )
   }
 

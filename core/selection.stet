@@ -38,47 +38,168 @@ pub fn nearest_apart(
   var open = Heap.of(close, is_nearer)
   var chosen = List<Candidate>()
   while chosen.size < places {
-    nearest = open.pop(is_nearer) else break
+    invariant are_separate(chosen, length) and are_in_order(chosen)
+    invariant every pick in chosen {
+      pick.distance <= max_distance and stands_for_one(pick, candidates)
+    }
+
+    invariant is_heap(open.items(), is_nearer)
+    invariant every other in open.items() {
+      other.distance <= max_distance and candidates.has(other)
+    }
+
+    invariant is_overlapped.size == latest + length
+    invariant every start, is_marked in is_overlapped {
+      is_marked == overlaps(start, chosen, length)
+    }
+
+    invariant every candidate in candidates {
+      if candidate.distance <= max_distance {
+        if overlaps(candidate.start, chosen, length) {
+          is_covered(candidate, chosen, length)
+        } else {
+          open.items().has(candidate) and are_nearer(chosen, candidate)
+        }
+      }
+    }
+
+    decreases open.size
+
+    nearest = pop_nearest(edit open) else break
     if is_overlapped[nearest.start] { continue }
 
-    tied = ties_with(nearest, edit open, candidates)
-    for pick in reverse earliest_apart(tied, is_overlapped, length) {
-      is_overlapped[max(pick.start - length + 1, 0)..pick.start + length].fill(true)
-      chosen.push(Candidate { ..pick, distance: nearest.distance })
+    tied = ties_with(nearest, min(reach(nearest.distance), max_distance), edit open, candidates)
+    kept = earliest_apart(tied, is_overlapped, length)
+    picks = kept.reversed().map(pick => Candidate { ..pick, distance: nearest.distance })
+    prove every pick in kept { picks.has(Candidate { ..pick, distance: nearest.distance }) }
+    prove every pick in kept {
+      candidates.has(pick)
+        and not overlaps(pick.start, chosen, length)
+        and nearest.distance <= pick.distance <= reach(nearest.distance)
     }
+
+    prove every pick in picks {
+      stands_for_one(pick, candidates)
+        and not overlaps(pick.start, chosen, length)
+        and are_nearer(chosen, pick)
+    }
+
+    prove are_separate(picks, length) and are_in_order(picks)
+    prove every candidate in candidates {
+      if candidate.distance <= max_distance and not overlaps(candidate.start, chosen, length) {
+        if candidate.distance <= reach(nearest.distance) {
+          tied.has(candidate) and is_covered(candidate, picks, length)
+        } else {
+          open.items().has(candidate) and are_nearer(picks, candidate)
+        }
+      }
+    }
+
+    proof joining(chosen, picks, length)
+    mark(edit is_overlapped, picks, length)
+    chosen.append(picks)
   }
 
   chosen
 }
 
-// Returns `nearest` and the open candidates that tie with it, earliest first. A large tie is
+fn pop_nearest(edit open: Heap<Candidate>) -> Candidate? {
+  proved require is_sound(open.items())
+
+  spec before = (old open).items()
+
+  claim is_sound(open.items()) and every other in open.items() { before.has(other) }
+  claim if result is some(nearest) {
+    open.size < before.size and nearest == before[0] and every other in before {
+      nearest.distance <= other.distance and (other == nearest or open.items().has(other))
+    }
+  } else {
+    before.is_empty()
+  }
+
+  spec items = open.items()
+  prove is_strict_weak_order(items, is_nearer)
+  nearest = try open.pop(is_nearer)
+  proof permutation_has_same_items(open.items() + [nearest], items)
+  nearest
+}
+
+// Returns `nearest` and the open candidates up to `farthest`, earliest first. A large tie is
 // quicker to find among all of the candidates, and then nearer ones come with it.
-fn ties_with(nearest: Candidate, edit open: Heap<Candidate>, all: [Candidate]) -> List<Candidate> {
-  farthest = reach(nearest.distance)
+fn ties_with(
+  nearest: Candidate,
+  farthest: F64,
+  edit open: Heap<Candidate>,
+  all: [Candidate],
+) -> List<Candidate> {
+  proved require are_earliest_first(all) and all.has(nearest) and nearest.distance <= farthest
+  proved require is_sound(open.items()) and every other in open.items() { all.has(other) }
+
+  spec before = (old open).items()
+
+  claim is_sound(open.items()) and open.size <= before.size
+  claim every other in open.items() { before.has(other) }
+  claim every other in before {
+    if other.distance <= farthest { result.has(other) } else { open.items().has(other) }
+  }
+
+  claim are_earliest_first(result) and result.has(nearest)
+  claim every other in result { other.distance <= farthest and all.has(other) }
+
   var tied: List<Candidate> = [nearest]
   while open.peek() is some(next) and next.distance <= farthest {
+    invariant is_sound(open.items()) and open.size <= before.size and tied.has(nearest)
+    invariant every other in open.items() { before.has(other) }
+    invariant every other in before { tied.has(other) or open.items().has(other) }
+    invariant every other in tied { other.distance <= farthest and all.has(other) }
+    decreases open.size
+
     if tied.size > all.size / pop_cost {
       return all.filter(candidate => candidate.distance <= farthest)
     }
 
     tied.push(next)
-    open.pop(is_nearer)
+    _ = pop_nearest(edit open)
   }
 
+  proof first_is_nearest(open.items(), open.size)
   tied.sorted_by(candidate => candidate.start)
 }
 
 // Keeps each that overlaps nothing chosen or kept before it. Going from the latest would always
 // keep the one that ends a run of ties, which is just where something else happened next.
 fn earliest_apart(tied: [Candidate], is_overlapped: [Bool], length: Int) -> List<Candidate> {
+  proved require length >= 1 and are_earliest_first(tied)
+  proved require every candidate in tied { not candidate.distance.is_nan() }
+
+  claim are_kept_from(result, tied, is_overlapped, length)
+
   var kept = List<Candidate>(), free_from = 0
-  for candidate in tied {
+  for done, candidate in tied {
+    invariant are_kept_from(kept, tied[..done], is_overlapped, length)
+    invariant free_from == if kept.last() is some(last) { last.start + length } else { 0 }
+
     if candidate.start < free_from or is_overlapped[candidate.start] { continue }
     kept.push(candidate)
     free_from = candidate.start + length
   }
 
   kept
+}
+
+// Marks the start of every episode that would overlap one of the picks.
+fn mark(edit is_overlapped: [Bool], picks: [Candidate], length: Int) {
+  claim every start, is_marked in is_overlapped {
+    is_marked == ((old is_overlapped)[start] or overlaps(start, picks, length))
+  }
+
+  for done, pick in picks {
+    invariant every start, is_marked in is_overlapped {
+      is_marked == ((old is_overlapped)[start] or overlaps(start, picks[..done], length))
+    }
+
+    is_overlapped[max(pick.start - length + 1, 0)..pick.start + length].fill(true)
+  }
 }
 
 fn is_nearer(a: Candidate, b: Candidate) -> Bool { a.distance < b.distance }
@@ -119,8 +240,7 @@ pub spec fn is_accounted_for(
   length: Int,
   places: Int,
 ) -> Bool {
-  is_covered(candidate, picks, length)
-    or (picks.size >= places and every pick in picks { reach(pick.distance) < candidate.distance })
+  is_covered(candidate, picks, length) or (picks.size >= places and are_nearer(picks, candidate))
 }
 
 // It overlaps a pick that's nearer, or one that ties with it and is no later.
@@ -129,5 +249,66 @@ spec fn is_covered(candidate: Candidate, picks: [Candidate], length: Int) -> Boo
     -length < pick.start - candidate.start < length
       and (reach(pick.distance) < candidate.distance
         or (pick.distance <= candidate.distance and pick.start <= candidate.start))
+  }
+}
+
+spec fn are_nearer(picks: [Candidate], candidate: Candidate) -> Bool {
+  every pick in picks { reach(pick.distance) < candidate.distance }
+}
+
+spec fn overlaps(start: Int, picks: [Candidate], length: Int) -> Bool {
+  any pick in picks { -length < pick.start - start < length }
+}
+
+spec fn are_kept_from(
+  kept: [Candidate],
+  tied: [Candidate],
+  is_overlapped: [Bool],
+  length: Int,
+) -> Bool {
+  (every i, a in kept {
+    tied.has(a)
+      and is_overlapped.get(a.start) == false
+      and every j, b in kept { i >= j or a.start + length <= b.start }
+  })
+    and every other in tied {
+      is_overlapped.get(other.start) == true
+        or any pick in kept { 0 <= other.start - pick.start < length }
+    }
+}
+
+// They're in a heap's order, and have no NaN to upset it.
+spec fn is_sound(items: [Candidate]) -> Bool {
+  is_heap(items, is_nearer) and every item in items { not item.distance.is_nan() }
+}
+
+proof fn first_is_nearest(items: [Candidate], count: Size) {
+  require is_sound(items), count <= items.size
+
+  claim every at in 0..count { items[0].distance <= items[at].distance }
+
+  if count > 0 { first_is_nearest(items, count - 1) }
+}
+
+// Farther picks can follow those already chosen, if they overlap none of them.
+proof fn joining(chosen: [Candidate], picks: [Candidate], length: Int) {
+  require are_separate(chosen, length), are_in_order(chosen)
+  require are_separate(picks, length), are_in_order(picks)
+  require every pick in picks {
+    not overlaps(pick.start, chosen, length) and are_nearer(chosen, pick)
+  }
+
+  spec both = chosen + picks
+
+  claim are_separate(both, length) and are_in_order(both)
+  claim every start: Int {
+    overlaps(start, both, length)
+      == (overlaps(start, chosen, length) or overlaps(start, picks, length))
+  }
+
+  claim every other: Candidate {
+    is_covered(other, both, length)
+        == (is_covered(other, chosen, length) or is_covered(other, picks, length))
+      and are_nearer(both, other) == (are_nearer(chosen, other) and are_nearer(picks, other))
   }
 }

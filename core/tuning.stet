@@ -214,18 +214,70 @@ pub fn best(plan: Plan, size: Size, results: [Round]) -> Settings {
     identical(plan.choices[winner], result) and wins(winner, plan, size, results)
   }
 
+  running = contenders(plan, size, results)
+  winner = first_unbeaten(running).choice
+  prove every total in running {
+    is_beaten(total.choice, plan, size, results)
+      == any other in running { other.least > total.most }
+  }
+
+  prove wins(winner, plan, size, results)
+  plan.choices[winner]
+}
+
+// The totals of the choices that are in the running.
+fn contenders(plan: Plan, size: Size, results: [Round]) -> List<Total> {
+  claim every total in result { is_in_the_running(total.choice, plan, size, results) }
+  claim every total in result { total.sums_up(results) }
+
+  claim every choice in 0..plan.choices.size {
+    if is_in_the_running(choice, plan, size, results) {
+      any total in result { total.choice == choice }
+    }
+  }
+
   needed =
     plan.choices.map(settings => readings_needed(settings.lead_up, plan.horizon, settings.cycle))
   least = needed.min() else panic("a plan has no choices")
+  prove every choice, settings in plan.choices {
+    suits(settings, plan, size) == (needed[choice] <= max(size, least))
+  }
+
   totals = List
     .filled_by(plan.choices.size, choice => total_of(choice, results))
     .filter(total => needed[total.choice] <= max(size, least))
+  prove every choice, settings in plan.choices {
+    if suits(settings, plan, size) {
+      any total in totals { total.choice == choice }
+    }
+  }
+
+  prove every total in totals {
+    0 <= total.choice < plan.choices.size
+      and suits(plan.choices[total.choice], plan, size)
+      and total.sums_up(results)
+  }
+
   most_answers = totals.map(total => total.answers).max() else panic("no choice suits")
-  running = totals.filter(total => 2 * total.answers >= most_answers)
-  leader = running.min_by(total => -total.least) else panic("no choice suits")
-  winner =
-    running.first_where(total => not leader.least > total.most) else panic("the leader beat itself")
-  plan.choices[winner.choice]
+  prove every choice, settings in plan.choices {
+    if suits(settings, plan, size) { gains_by(choice, results).size <= most_answers }
+  }
+
+  totals.filter(total => 2 * total.answers >= most_answers)
+}
+
+fn first_unbeaten(totals: [Total]) -> Total {
+  claim any total in totals { identical(total, result) }
+  claim every other in totals { not other.least > result.most }
+  claim every total in totals {
+    if total.choice < result.choice {
+      any other in totals { other.least > total.most }
+    }
+  }
+
+  leader = totals.min_by(total => -total.least) else panic("no choice is in the running")
+  totals.filter(total => not leader.least > total.most).min_by(total => total.choice)
+    else panic("the leader beat itself")
 }
 
 // The history is long enough for these settings, or else no other choice needs less.
@@ -239,13 +291,22 @@ pub spec fn suits(settings: Settings, plan: Plan, size: Int) -> Bool {
 data Total { choice: Int, answers: Int, least: F64, most: F64 }
 
 fn total_of(choice: Int, results: [Round]) -> Total {
-  claim result.choice == choice and result.answers == gains_by(choice, results).size
-  claim identical((result.least, result.most), bounds(gains_by(choice, results)))
+  claim result.choice == choice and result.sums_up(results)
 
   gains = results.filter_map(round => round.gains[choice])
-  saved = gains.sum(gain => gain.saved)
-  margin = gains.sum(gain => gain.margin)
+  prove identical(gains, gains_by(choice, results))
+  saved = gains.map(gain => gain.saved).sum()
+  margin = gains.map(gain => gain.margin).sum()
+  prove identical(saved, gains_by(choice, results).map(gain => gain.saved).sum())
+  prove identical(margin, gains_by(choice, results).map(gain => gain.margin).sum())
   Total { choice, answers: gains.size, least: saved - margin, most: saved + margin }
+}
+
+spec fn Total.sums_up(self, results: [Round]) -> Bool {
+  gains = gains_by(@choice, results)
+  @answers == gains.size
+    and identical(@least, bounds(gains).0)
+    and identical(@most, bounds(gains).1)
 }
 
 // Of the choices that are in the running, it's the first that wasn't beaten.
@@ -266,7 +327,9 @@ spec fn is_beaten(choice: Int, plan: Plan, size: Int, results: [Round]) -> Bool 
 }
 
 spec fn bounds(gains: [Gain]) -> (F64, F64) {
-  (saved, margin) = (gains.sum(gain => gain.saved), gains.sum(gain => gain.margin))
+  opaque
+
+  (saved, margin) = (gains.map(gain => gain.saved).sum(), gains.map(gain => gain.margin).sum())
   (saved - margin, saved + margin)
 }
 
@@ -282,6 +345,8 @@ spec fn is_in_the_running(choice: Int, plan: Plan, size: Int, results: [Round]) 
 }
 
 spec fn gains_by(choice: Int, results: [Round]) -> [Gain] {
+  opaque
+
   results.filter_map(round => if 0 <= choice < round.gains.size {
     round.gains[choice]
   } else {
