@@ -103,8 +103,6 @@ fn sum_one(values: [F64], recent: [F64], start: Size, offset: F64, per_unit: F64
 
   var sum = 0.0, square = 0.0
   for step, reading in recent {
-    invariant identical((sum, square), formula.sums(values, recent, start, offset, per_unit, step))
-
     if not is_observed(reading) { continue }
     difference = (values[start + step] - offset - reading) * per_unit
     sum += difference

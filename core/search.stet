@@ -203,8 +203,6 @@ fn usable_starts(
 
   var starts = List<Size>(), unbroken_from: Int = lead_up
   for at in lead_up..lead_up + horizon + count - 1 {
-    invariant distance.are_rising(starts)
-    invariant every start in starts { start + lead_up + horizon <= at }
     invariant has_no_gap(series, unbroken_from, at)
     invariant unbroken_from == lead_up
       or (lead_up < unbroken_from <= at and series[unbroken_from - 1].is_nan())

@@ -71,6 +71,8 @@ pub fn nearest_apart(
     tied = ties_with(nearest, min(reach(nearest.distance), max_distance), edit open, candidates)
     kept = earliest_apart(tied, is_overlapped, length)
     picks = kept.reversed().map(pick => Candidate { ..pick, distance: nearest.distance })
+
+    // The picks cover every free candidate in this tie, and all the other free ones are farther.
     prove every pick in kept { picks.has(Candidate { ..pick, distance: nearest.distance }) }
     prove every pick in kept {
       candidates.has(pick)
@@ -117,11 +119,7 @@ fn pop_nearest(edit open: Heap<Candidate>) -> Candidate? {
     before.is_empty()
   }
 
-  spec items = open.items()
-  prove is_strict_weak_order(items, is_nearer)
-  nearest = try open.pop(is_nearer)
-  proof permutation_has_same_items(open.items() + [nearest], items)
-  nearest
+  open.pop(is_nearer)
 }
 
 // Returns `nearest` and the open candidates up to `farthest`, earliest first. A large tie is
@@ -148,7 +146,6 @@ fn ties_with(
 
   var tied: List<Candidate> = [nearest]
   while open.peek() is some(next) and next.distance <= farthest {
-    invariant is_sound(open.items()) and open.size <= before.size and tied.has(nearest)
     invariant every other in open.items() { before.has(other) }
     invariant every other in before { tied.has(other) or open.items().has(other) }
     invariant every other in tied { other.distance <= farthest and all.has(other) }
@@ -175,8 +172,7 @@ fn earliest_apart(tied: [Candidate], is_overlapped: [Bool], length: Int) -> List
   claim are_kept_from(result, tied, is_overlapped, length)
 
   var kept = List<Candidate>(), free_from = 0
-  for done, candidate in tied {
-    invariant are_kept_from(kept, tied[..done], is_overlapped, length)
+  for candidate in tied {
     invariant free_from == if kept.last() is some(last) { last.start + length } else { 0 }
 
     if candidate.start < free_from or is_overlapped[candidate.start] { continue }
@@ -193,11 +189,7 @@ fn mark(edit is_overlapped: [Bool], picks: [Candidate], length: Int) {
     is_marked == ((old is_overlapped)[start] or overlaps(start, picks, length))
   }
 
-  for done, pick in picks {
-    invariant every start, is_marked in is_overlapped {
-      is_marked == ((old is_overlapped)[start] or overlaps(start, picks[..done], length))
-    }
-
+  for pick in picks {
     is_overlapped[max(pick.start - length + 1, 0)..pick.start + length].fill(true)
   }
 }

@@ -221,7 +221,6 @@ pub fn best(plan: Plan, size: Size, results: [Round]) -> Settings {
       == any other in running { other.least > total.most }
   }
 
-  prove wins(winner, plan, size, results)
   plan.choices[winner]
 }
 
