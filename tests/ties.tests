@@ -60,3 +60,14 @@ test "events that come by chance are forecast at their true rate, at every step"
     expect (rises.sum(rise => rise[step]) / 600.0).is_near(2.0, 1.0)
   }
 }
+
+test "so is the first step of a full call" {
+  set_time_limit(120s)
+  var rng = random.new(1), firsts = List<F64>()
+  while firsts.size < 100 {
+    series = List.filled_by(2000, _ => if rng.chance(0.02) { 100.0 } else { 0.0 })
+    if analogs.forecast(series, 24).outcome is :forecast(found) { firsts.push(found.values[0]) }
+  }
+
+  expect (firsts.sum() / 100.0).is_near(2.0, 1.5)
+}
