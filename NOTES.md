@@ -1,7 +1,7 @@
 # Notes
 
 ## Open questions
-None.
+- Should a channel value that misses its median only by rounding count as equal to it? For now it doesn't, since a channel that isn't resting was to keep its usual deviation. But then units can matter. Take the channel 7, 9, 7, 6, 8, 8, 4, _, 7, 4, 2, 4, 6, 8, 7, 9, _, 5, 8, 4, beside a flat series, with horizon 1, lead-up 4 and `max_gap: 1`. The nearest episode is at 0.533, and with the channel times 0.1 it's at 1.066.
 
 ## Rules that must always hold
 1. A backtest never uses a reading from after its forecast point, not even to choose its settings.

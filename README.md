@@ -111,7 +111,7 @@ Two lead-ups' distance is the root mean square of their differences, once their 
 The default limit leaves room for noisy data. If your trials' episodes are usually much nearer than 0.5, lower `max_distance`, and odd days will be declined sooner.
 
 ## A channel's usual deviation
-Take the distances of a channel's values from their median, which is the lower of two middle values. Set aside the largest 1%, rounding that count up. The largest that's left is the *swing*. A channel is *resting* if its swing is above 0, and at least half of all the distances are at most a tenth of it, as with a holiday flag or a standby pump.
+Take the distances of a channel's values from their median, which is the lower of two middle values. Bridged values count, and missing ones don't. Set aside the largest 1%, rounding that count up. The largest that's left is the *swing*. A channel is *resting* if its swing is above 0, and at least half of all the distances are at most a tenth of it, as with a holiday flag or a standby pump.
 
 A resting channel's usual deviation is a quarter of its swing. So noise while it's off hardly counts, and on is far from off, which can mean a few more refusals. Any other channel's is 1.4826 times the median of those distances that are above 0.
 - **A channel that's on for 1% of its readings or less isn't helped,** since those are all set aside.
@@ -132,7 +132,7 @@ Between settings, such a draw saves nothing. One beats another only if it saved 
 Neither rule depends on the units. These are their limits:
 - A real difference that's within a margin counts as none, and rounding can still decide one that's right at its edge.
 - Rounding can outgrow the margin for distances if readings are over about 100,000 times their usual deviation, unless they're exact, as whole numbers are. It can also do so at distances over about 1,000, or if a lead-up of thousands of readings begins with a spike.
-- It can outgrow the margin for errors with more than several hundred episodes or steps, though it seldom does. It can outgrow either if all of the readings are below about 1e-300.
+- It can outgrow the margin for errors with more than several hundred episodes or steps, though it seldom does. It can outgrow either if all of the readings are within about 1e-300 of 0. Rounding in distances also reaches errors, through the weights, so the limits for distances apply to blends too.
 - In a channel that isn't resting, a bridged or computed value that misses the median only by rounding counts as a distance above 0. That can move its usual deviation.
 
 ## Limits
@@ -142,22 +142,24 @@ Neither rule depends on the units. These are their limits:
 ## Speed
 Time grows with readings × lead-up × backtests, and the default lead-ups grow with the horizon. In bench/main.stet, a day ahead takes 0.04 s from a year of hourly readings, and 1.6 s from a year of five-minute ones. 24 steps from a million readings take 6 s. A context channel doubles these, each further cycle adds up to as much again, and asking for thousands of episodes takes a few times as long. Bridging gaps adds up to about a third.
 
+With a long cycle, only the episodes in step are measured, so the horizon hardly matters. A million one-minute readings, with a channel and a weekly cycle alone, take about 3 s for 24 steps or for a day.
+
 ## What's proved
 These hold for every call that returns, both in its outcome and in each trial of its record:
 - **No hindsight.** A trial has the same settings and outcome that you'd get by cutting the series and its channels off at that point and calling `forecast` (proved.stet). The backtests that choose the settings don't see the readings that they forecast, either.
 - **Sound episodes.** A forecast has at least one episode, and none is farther than `max_distance`. They're in step, by the cycle in the settings shown. They don't overlap each other or the recent lead-up, and each one's continuation is a whole horizon of observed readings (core/promises.stet).
 - **Honest bridges.** In the series and in each channel, a gap is bridged if it's no longer than your `max_gap` and has a reading on each side. No part of any other gap is, and no observed reading is changed. Each bridged value lies between the readings on either side of its gap, or equals one of them (core/lines.stet). Distances and refusals use those values.
-- **The nearest episodes.** Each distance is what core/formula.stet gives, counting every channel that has any weight. Episodes are listed nearest first. One that's in step, complete and close enough is left out only if it overlaps a better one that was chosen, or better ones took every place (core/grounds.stet).
+- **The nearest episodes.** Each distance is what core/formula.stet gives, counting every channel that has any weight, or is lower by no more than the margin. Episodes are chosen and listed as Ties says. One that's in step, complete and close enough is left out only if it overlaps a nearer one that was chosen, or an earlier one that ties and was kept, or if those ahead of it took every place (core/grounds.stet).
 - **A reason for every refusal.** A call declines only if, with the settings that it reports, the history is too short, too many recent readings are missing, or no complete episode in step is close enough. It gives the first of those that applies, with the count of readings needed, the channel or the nearest distance. Other settings might have answered, but it asks for more history only if every combination of the options needs at least that much.
 - **The range.** `low` and `high` are the lowest and highest of the episodes, once they're shifted as shown. Each value is their sum by the weights shown, moved into that range if it fell outside.
-- **A fair record.** It has a trial at every forecast point, up to `backtests`, whether it declined or not. A trial's two errors are those of its forecast and of the last observed value, on the same observed readings. The record's counts, mean errors and skill follow from its trials.
+- **A fair record.** It has a trial at every forecast point, up to `backtests`, whether it declined or not. A trial's two errors are those of its forecast and of the last observed value, on the same observed readings. The record's counts, mean errors and skill follow from its trials, and a trial is a win or a loss just when its errors differ by more than its margin.
 - **A fair second rival.** Its cycle is the longest in the options. It predicts as Cycles says, from just the readings before the forecast point. Its errors and the forecast's are added up over the same steps, which are all those that have both an observed reading and a prediction (core/rival.stet). The record's figures against it follow from the trials.
-- **The best settings.** Every combination of the options is tried, and the one that saved the most error against the last value wins. To compete, it has to fit the history, and to have answered at least half as many backtests as any other that fits. Those backtests keep the rules above on episodes, refusals and the range.
+- **The best settings.** Every combination of the options is tried, and none saved more error against the last value than the winner did, beyond their margins. To compete, it has to fit the history, and to have answered at least half as many backtests as any other that fits. Those backtests keep the rules above on episodes, refusals and the range.
 - **Invalid input.** A call fails only for the invalid input above, and always does for that.
 
-The proofs take distances and errors as the package computes them. That leaves two gaps, and REVIEWS.md has examples of both:
-- **It isn't proved that "close" means alike.** Distances are divided by the usual deviations, which are only tested.
-- **Rounding can decide a tie,** between episodes or between settings, even if the readings are whole numbers. It can also rule out an episode that's exactly at `max_distance`.
+The proofs take distances and errors as the package computes them. That leaves two gaps:
+- **It isn't proved that "close" means alike.** Distances are divided by the usual deviations, which are only tested. So is the rule that a trace of noise in a resting channel moves a distance only by a trace.
+- **It isn't proved that the margins cover rounding.** How wide they are is only tested, and so is the rule that changing units decides nothing.
 
 Every call checks that its blend hasn't overflowed into a NaN, and would panic if it had. The limit on readings is there to prevent that.
 
@@ -166,9 +168,10 @@ These are only tested:
 - That bridged values are evenly spaced after rounding.
 - That rounding changes a distance or a shift only slightly.
 - That `:no_complete_episode` is given only when every episode in step lacks a reading that it needs.
-- That if settings have the very same total, those listed first in the options win.
-- That no total of errors overflows. The proof of the best settings assumes that no total is a NaN.
+- That ties don't favor the end of a likeness, and that tied episodes are shown at just the distance of the nearest.
+- That if settings tie, those listed first in the options win.
+- That no total of errors overflows.
 - The wording of refusals and errors, and that time grows in proportion to the number of readings.
 - That valid input causes no panic. A horizon or an option outside its type's range does panic, so check one from outside with `Count.of(n)` or the like.
 
-The tests compare whole outcomes and reports with two plain models, tests/plain.stet and tests/plain_backtests.stet. Generated calls have up to three channels, and outcomes are compared on up to 5,000 readings, with lead-ups of up to 600. test/real_size.sh checks the forecast and the record's errors at each of the sizes under Speed, with and without a weekly cycle, and the choice of settings at the smallest. test/real_size_gaps.sh does the same with bridged gaps and no cycle. All of the data is synthetic.
+The tests compare whole outcomes and reports with two plain models, tests/plain.stet and tests/plain_backtests.stet. Generated calls have up to three channels, and outcomes are compared on up to 5,000 readings, with lead-ups of up to 600. test/real_size.sh checks the forecast and the record's errors at each of the sizes under Speed, with and without a weekly cycle, and the choice of settings at the smallest. test/real_size_gaps.sh does the same with bridged gaps and no cycle. test/long_cycle.sh times long horizons with a weekly cycle. All of the data is synthetic.

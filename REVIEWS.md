@@ -1,4 +1,5 @@
 # Reviews
+Each describes the commit that it names. Bugs 1 to 5 have since been fixed, and the rule for resting channels settled the question on holidays. The owner chose to keep the answers that the other questions describe.
 
 ## 2027-01-08, of baf19f1
 Three bugs were found. Positions count from 0, and _ is a missing reading. Options and settings that aren't given have their defaults.
