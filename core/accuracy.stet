@@ -1,6 +1,6 @@
 // Compares a forecast with simply repeating the last value.
 
-import ./history { is_observed }
+import ./history { is_present }
 import ./predict { Outcome }
 
 // The absolute errors of both ways, each added up over the same observed readings.
@@ -11,7 +11,7 @@ pub fn of(outcome: Outcome, series: [F64], at: Int) -> Errors? {
   claim are_fair(result, outcome, series, at)
 
   :forecast(forecast) = outcome else return none
-  latest = series[..at].find_last_where(is_observed) else panic("a forecast came from no readings")
+  latest = series[..at].find_last_where(is_present) else panic("a forecast came from no readings")
   last_value = series[latest]
 
   var errors = Errors { readings: 0, forecast: 0.0, last_value: 0.0 }
@@ -19,7 +19,7 @@ pub fn of(outcome: Outcome, series: [F64], at: Int) -> Errors? {
     invariant are_totals(errors, forecast.values, last_value, series[at..], step)
 
     actual = series[at + step]
-    if not is_observed(actual) { continue }
+    if not is_present(actual) { continue }
     errors.readings += 1
     errors.forecast += (predicted - actual).abs()
     errors.last_value += (last_value - actual).abs()

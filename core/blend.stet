@@ -1,6 +1,7 @@
 // Moves the chosen episodes to the present level, and blends what followed them.
 
-import ./history { is_observed }
+import ./gaps { Views }
+import ./history { is_present }
 import ./promises { is_blended, is_blended_at, is_range, weighted_sum }
 import ./selection { Candidate }
 
@@ -30,10 +31,8 @@ pub data Episode {
 // shifted episodes, which isn't a confidence interval. The episodes are listed nearest first.
 pub data Forecast { values: List<F64>, low: List<F64>, high: List<F64>, episodes: List<Episode> }
 
-// Levels are compared in `bridged`, which is the series with any short gaps filled.
 pub fn of(
-  series: [F64],
-  bridged: [F64],
+  views: Views,
   chosen: [Candidate],
   lead_up: Size,
   horizon: Size,
@@ -42,7 +41,7 @@ pub fn of(
   require not chosen.is_empty()
 
   claim result.values.size == horizon and result.low.size == horizon and result.high.size == horizon
-  claim is_blended(result, series)
+  claim is_blended(result, views.observed.series)
   claim result.episodes.size == chosen.size
   claim every rank, episode in result.episodes {
     episode.start == chosen[rank].start
@@ -51,20 +50,21 @@ pub fn of(
       and episode.end == episode.continues_at + horizon
   }
 
-  combine(series, describe(bridged, chosen, lead_up, horizon, level), horizon)
+  combine(views, describe(views, chosen, lead_up, horizon, level), horizon)
 }
 
 fn describe(
-  series: [F64],
+  views: Views,
   chosen: [Candidate],
   lead_up: Size,
   horizon: Size,
   level: Level,
 ) -> List<Episode> {
-  recent = series.last_items(lead_up)
+  bridged = views.bridged_series()
+  recent = bridged.last_items(lead_up)
   total = chosen.sum(closeness)
   chosen.map(candidate => {
-    earlier = series[candidate.start..candidate.start + lead_up]
+    earlier = bridged[candidate.start..candidate.start + lead_up]
     (shift, shift_remainder) = gap_in_level(earlier, recent, level)
     Episode {
       start: candidate.start,
@@ -78,13 +78,13 @@ fn describe(
   })
 }
 
-fn combine(series: [F64], take episodes: List<Episode>, horizon: Size) -> Forecast {
+fn combine(views: Views, take episodes: List<Episode>, horizon: Size) -> Forecast {
   require not episodes.is_empty()
 
   claim result.values.size == horizon and identical(result.episodes, episodes)
-  claim is_blended(result, series)
+  claim is_blended(result, views.observed.series)
 
-  steps = List.filled_by(horizon, step => blend_step(series, episodes, step))
+  steps = List.filled_by(horizon, step => blend_step(views.observed.series, episodes, step))
   Forecast {
     values: steps.map(step => step.value),
     low: steps.map(step => step.low),
@@ -95,21 +95,21 @@ fn combine(series: [F64], take episodes: List<Episode>, horizon: Size) -> Foreca
 
 data Step { value: F64, low: F64, high: F64 }
 
-fn blend_step(series: [F64], episodes: [Episode], step: Size) -> Step {
+fn blend_step(observed: [F64], episodes: [Episode], step: Size) -> Step {
   require not episodes.is_empty()
 
-  claim is_blended_at(result.value, result.low, result.high, episodes, series, step)
+  claim is_blended_at(result.value, result.low, result.high, episodes, observed, step)
 
   var blended = 0.0, low = F64.infinity(), high = -F64.infinity()
   for rank, episode in episodes {
-    invariant identical(blended, weighted_sum(episodes[..rank], series, step))
+    invariant identical(blended, weighted_sum(episodes[..rank], observed, step))
     invariant if rank == 0 {
       low == F64.infinity() and high == -F64.infinity()
     } else {
-      blended.is_nan() or is_range(low, high, episodes[..rank], series, step)
+      blended.is_nan() or is_range(low, high, episodes[..rank], observed, step)
     }
 
-    value = series[episode.continues_at + step] + episode.shift + episode.shift_remainder
+    value = observed[episode.continues_at + step] + episode.shift + episode.shift_remainder
     blended += episode.weight * value
     low = min(low, value)
     high = max(high, value)
@@ -128,7 +128,7 @@ fn closeness(candidate: Candidate) -> F64 { 1.0 / (candidate.distance + softenin
 fn gap_in_level(earlier: [F64], recent: [F64], level: Level) -> (F64, F64) {
   differences = List
     .filled_by(recent.size, at => exact_difference(recent[at], earlier[at]))
-    .filter(((rounded, _)) => is_observed(rounded))
+    .filter(((rounded, _)) => is_present(rounded))
   gap = level.of(differences.map(((rounded, _)) => rounded))
   (gap, level.of(differences.map(((rounded, left_out)) => rounded - gap + left_out)))
 }

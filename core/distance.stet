@@ -5,49 +5,49 @@
 // has gets a NaN, since its gap could hide the very thing that makes the present unusual.
 
 import ./formula
-import ./history { is_observed }
+import ./history { is_present }
 import ./scale
 
 // This many stretches are compared side by side, with their sums in vector registers.
 const batch_size = 16
 
 // Compares shapes: a constant offset between two stretches counts for nothing.
-pub fn of_shapes(series: [F64], lead_up: Int, starts: [Size]) -> List<F64> {
-  require 1 <= lead_up <= series.size, span(starts) <= series.size - lead_up
+pub fn of_shapes(bridged: [F64], lead_up: Int, starts: [Size]) -> List<F64> {
+  require 1 <= lead_up <= bridged.size, span(starts) <= bridged.size - lead_up
   proved require are_rising(starts)
 
   claim result.size == starts.size and every index, square in result {
-    identical(square, formula.shape_square(series, lead_up, starts[index]))
+    identical(square, formula.shape_square(bridged, lead_up, starts[index]))
   }
 
-  recent = series.last_items(lead_up)
-  unit = scale.of_series(series, lead_up)
-  pairs = F64(recent.count(is_observed))
+  recent = bridged.last_items(lead_up)
+  unit = scale.of_series(bridged, lead_up)
+  pairs = F64(recent.count(is_present))
 
   // Both stretches are measured from one of their own readings. Otherwise a large offset between
   // them would round their differences away.
-  origin = recent.find_where(is_observed) else panic("the recent lead-up has no readings")
+  origin = recent.find_where(is_present) else panic("the recent lead-up has no readings")
   shape = recent.map(reading => reading - recent[origin])
-  offsets = series[origin..origin + span(starts)]
-  measure(starts, series, shape, offsets, reciprocal(unit), ((sum, square)) => {
+  offsets = bridged[origin..origin + span(starts)]
+  measure(starts, bridged, shape, offsets, reciprocal(unit), ((sum, square)) => {
     rescaled(variance(sum / pairs, square / pairs), unit)
   })
 }
 
 // Compares values as they are: a hot day isn't like a cold one that has the same shape.
-pub fn of_values(values: [F64], lead_up: Int, starts: [Size]) -> List<F64> {
-  require 1 <= lead_up <= values.size, span(starts) <= values.size - lead_up
+pub fn of_values(bridged: [F64], lead_up: Int, starts: [Size]) -> List<F64> {
+  require 1 <= lead_up <= bridged.size, span(starts) <= bridged.size - lead_up
   proved require are_rising(starts)
 
   claim result.size == starts.size and every index, square in result {
-    identical(square, formula.channel_square(values, lead_up, starts[index]))
+    identical(square, formula.channel_square(bridged, lead_up, starts[index]))
   }
 
-  recent = values.last_items(lead_up)
-  unit = scale.of_channel(values)
-  pairs = F64(recent.count(is_observed))
+  recent = bridged.last_items(lead_up)
+  unit = scale.of_channel(bridged)
+  pairs = F64(recent.count(is_present))
   offsets = List.filled(span(starts), 0.0)
-  measure(starts, values, recent, offsets, reciprocal(unit), ((_, square)) => {
+  measure(starts, bridged, recent, offsets, reciprocal(unit), ((_, square)) => {
     rescaled(square / pairs, unit)
   })
 }
@@ -103,7 +103,7 @@ fn sum_one(values: [F64], recent: [F64], start: Size, offset: F64, per_unit: F64
 
   var sum = 0.0, square = 0.0
   for step, reading in recent {
-    if not is_observed(reading) { continue }
+    if not is_present(reading) { continue }
     difference = (values[start + step] - offset - reading) * per_unit
     sum += difference
     square += difference * difference
@@ -145,7 +145,7 @@ simd fn sum_all(
         )
       }
 
-      if not is_observed(reading) { continue }
+      if not is_present(reading) { continue }
       earlier = padded[from + step..from + step + batch_size]
       for lane in 0..batch_size {
         difference = (earlier[lane] - offset[lane] - reading) * per_unit

@@ -5,14 +5,14 @@ import ./history { Channel, History }
 import ./scale
 
 pub spec fn distance(
-  history: History,
+  bridged: History,
   lead_up: Int,
   context_weight: F64,
   limit: F64,
   start: Int,
 ) -> F64 {
-  shape = shape_square(history.series, lead_up, start)
-  context = context_square(history.context, lead_up, start)
+  shape = shape_square(bridged.series, lead_up, start)
+  context = context_square(bridged.context, lead_up, start)
   combined(shape, context, context_weight, limit)
 }
 
@@ -41,23 +41,24 @@ pub proof fn ignores_signs_of_zeros(weights: (F64, F64), limits: (F64, F64)) {
 pub spec fn are_equal(a: F64, b: F64) -> Bool { a == b or (a.is_nan() and b.is_nan()) }
 
 // Every channel that has a weight adds its part.
-pub spec fn context_square(context: [Channel], lead_up: Int, start: Int) -> F64 {
-  last = context.last() else return 0.0
-  others = context_square(context[..context.size - 1], lead_up, start)
+pub spec fn context_square(bridged: [Channel], lead_up: Int, start: Int) -> F64 {
+  last = bridged.last() else return 0.0
+  others = context_square(bridged[..bridged.size - 1], lead_up, start)
   if last.weight == 0.0 { return others }
   others + last.weight * channel_square(last.values, lead_up, start)
 }
 
 // The variance of the differences between the stretch at `start` and the recent lead-up.
-pub spec fn shape_square(series: [F64], lead_up: Int, start: Int) -> F64 {
+pub spec fn shape_square(bridged: [F64], lead_up: Int, start: Int) -> F64 {
   opaque
 
-  if not 1 <= lead_up <= series.size { return F64.nan() }
-  recent = series[series.size - lead_up..]
+  if not 1 <= lead_up <= bridged.size { return F64.nan() }
+  recent = bridged[bridged.size - lead_up..]
   origin = recent.find_where(reading => not reading.is_nan()) else return F64.nan()
-  unit = scale.of_series(series, lead_up)
+  unit = scale.of_series(bridged, lead_up)
   shape = recent.map(reading => reading - recent[origin])
-  (sum, square) = sums(series, shape, start, reading_at(series, start + origin), per(unit), lead_up)
+  (sum, square) =
+    sums(bridged, shape, start, reading_at(bridged, start + origin), per(unit), lead_up)
   mean = sum / pairs(recent)
   mean_square = square / pairs(recent)
   in_units(
@@ -67,16 +68,16 @@ pub spec fn shape_square(series: [F64], lead_up: Int, start: Int) -> F64 {
 }
 
 // The mean squared difference between a channel's stretch at `start` and its recent lead-up.
-pub spec fn channel_square(values: [F64], lead_up: Int, start: Int) -> F64 {
+pub spec fn channel_square(bridged: [F64], lead_up: Int, start: Int) -> F64 {
   opaque
 
-  if not 1 <= lead_up <= values.size { return F64.nan() }
-  recent = values[values.size - lead_up..]
-  unit = scale.of_channel(values)
-  in_units(sums(values, recent, start, 0.0, per(unit), lead_up).1 / pairs(recent), unit)
+  if not 1 <= lead_up <= bridged.size { return F64.nan() }
+  recent = bridged[bridged.size - lead_up..]
+  unit = scale.of_channel(bridged)
+  in_units(sums(bridged, recent, start, 0.0, per(unit), lead_up).1 / pairs(recent), unit)
 }
 
-// Adds up the differences from the first observed `steps` of `recent`, and their squares.
+// Adds up the differences from the first `steps` of `recent`, and their squares, skipping gaps.
 pub spec fn sums(
   values: [F64],
   recent: [F64],

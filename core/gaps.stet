@@ -1,38 +1,52 @@
 // Bridges short runs of missing readings with a straight line.
 
-import ./history { Channel, History, is_observed }
+import ./history { Channel, History, is_present }
 import ./lines
 
-// Holds the values for a history whose short gaps are bridged. They're only for matching: whatever
-// has to be observed comes from the original.
-pub type Bridged { original: History, copies: Copies? }
-  claim if @copies is some(copies) { copies.channels.size == @original.context.size }
+// One history, as it was observed and with its short gaps bridged. Bridged values are made up, so
+// they're only for comparing lead-ups. Throughout the package, a `history` or a `series` is as it
+// was observed, and whatever may have made-up values is called `bridged`.
+pub type Views { pub readonly observed: History, copies: BridgedCopies? }
+  claim if @copies is some(copies) {
+    copies.series.size == @observed.series.size and copies.channels.size == @observed.context.size
+  }
 
-data Copies { series: List<F64>, channels: List<List<F64>> }
+data BridgedCopies { series: List<F64>, channels: List<List<F64>> }
 
 // Pass just what was known at the forecast point, or a line could lead to a later reading.
-pub fn Bridged.new(original: History, max_gap: Size) -> Bridged {
-  claim identical(result.history(), lines.bridged_history(original, max_gap))
+pub fn Views.new(observed: History, max_gap: Size) -> Views {
+  claim identical(result.observed, observed) and result.bridge_up_to(max_gap)
 
   // Copying every reading for each backtest would slow down calls that bridge nothing.
-  if max_gap == 0 { return Bridged { original, copies: none } }
+  if max_gap == 0 { return Views { observed, copies: none } }
 
-  series = bridge(original.series, max_gap)
-  channels = original.context.map(channel => bridge(channel.values, max_gap))
-  Bridged { original, copies: Copies { series, channels } }
+  series = bridge(observed.series, max_gap)
+  channels = observed.context.map(channel => bridge(channel.values, max_gap))
+  Views { observed, copies: BridgedCopies { series, channels } }
 }
 
-pub fn Bridged.history(self) -> History {
+pub fn Views.bridged(self) -> History {
   claim never panics
 
-  copies = @copies else return @original
+  copies = @copies else return @observed
   History {
     series: copies.series,
     context: List.filled_by(copies.channels.size, index => Channel {
-      ..@original.context[index],
+      ..@observed.context[index],
       values: copies.channels[index],
     }),
   }
+}
+
+// This spares a caller the list of channels, which `bridged` has to allocate.
+pub fn Views.bridged_series(self) -> [F64] {
+  claim identical(result, @bridged().series)
+
+  if @copies is some(copies) { copies.series } else { @observed.series }
+}
+
+pub spec fn Views.bridge_up_to(self, max_gap: Int) -> Bool {
+  identical(@bridged(), lines.bridged_history(@observed, max_gap))
 }
 
 // Fills each gap that has a reading on both sides, and is no longer than `max_gap`.
@@ -51,7 +65,7 @@ fn bridge(readings: [F64], max_gap: Size) -> List<F64> {
       )
     }
 
-    if not is_observed(reading) { continue }
+    if not is_present(reading) { continue }
     if latest is some(before) and after - before - 1 <= max_gap {
       for at in before + 1..after {
         values[at] = on_line(readings[before], reading, at - before, after - before)

@@ -9,54 +9,40 @@ import ./rounding
 import ./search { Count }
 import ./selection { Candidate }
 
+// Continuations come from the series as it was observed. All else is judged with short gaps
+// bridged.
 pub spec fn justify(outcome: Outcome, history: History, horizon: Int, settings: Settings) -> Bool {
-  justify_by(
-    outcome,
-    history.series,
-    lines.bridged_history(history, settings.max_gap),
-    horizon,
-    settings,
-  )
-}
-
-// Continuations come from `series` as it was observed. All else is judged by `matched`, in which
-// short gaps are bridged.
-spec fn justify_by(
-  outcome: Outcome,
-  series: [F64],
-  matched: History,
-  horizon: Int,
-  settings: Settings,
-) -> Bool {
-  Settings { lead_up, context_weight, max_distance, cycle, .. } = settings
+  Settings { lead_up, context_weight, max_distance, cycle, max_gap, .. } = settings
+  series = history.series
+  bridged = lines.bridged_history(history, max_gap)
   if series.size < needs(lead_up, horizon, cycle) {
     return outcome is :declined(:too_little_history(needed))
       and needed == needs(lead_up, horizon, cycle)
   }
 
-  if has_recent_gaps(matched.series, lead_up) { return outcome is :declined(:recent_gaps(none)) }
-  if context_weight > 0.0 and first_with_gaps(matched.context, lead_up) is some(channel) {
+  if has_recent_gaps(bridged.series, lead_up) { return outcome is :declined(:recent_gaps(none)) }
+  if context_weight > 0.0 and first_with_gaps(bridged.context, lead_up) is some(channel) {
     return outcome is :declined(:recent_gaps(some(name))) and name == channel.name
   }
 
   match outcome {
-    :forecast(forecast) => are_nearest(forecast.episodes, series, matched, horizon, settings)
+    :forecast(forecast) => are_nearest(forecast.episodes, history, horizon, settings)
 
     // A distance is a NaN if the lead-up lacks a reading that the recent one has.
     :declined(:no_complete_episode) => every start in 0..series.size {
       if is_episode(series, lead_up, horizon, cycle, start) {
-        distance(matched, settings, start).is_nan()
+        distance(history, settings, start).is_nan()
       }
     }
 
     :declined(:nothing_close(nearest)) => nearest > max_distance
       and (any start in 0..series.size {
         is_episode(series, lead_up, horizon, cycle, start)
-          and distance(matched, settings, start) == nearest
+          and distance(history, settings, start) == nearest
       })
       and every start in 0..series.size {
         if is_episode(series, lead_up, horizon, cycle, start) {
-          not distance(matched, settings, start) < nearest
+          not distance(history, settings, start) < nearest
         }
       }
 
@@ -79,13 +65,12 @@ pub spec fn needs(lead_up: Int, horizon: Int, cycle: Count) -> Int {
 // They're the first of the rightful picks, as many as there are places for.
 spec fn are_nearest(
   episodes: [Episode],
-  series: [F64],
-  matched: History,
+  history: History,
   horizon: Int,
   settings: Settings,
 ) -> Bool {
   any picks: [Candidate] {
-    are_rightful(picks, series, matched, horizon, settings)
+    are_rightful(picks, history, horizon, settings)
       and episodes.size == min(picks.size, settings.max_episodes)
       and every rank, episode in episodes {
         episode.start == picks[rank].start and episode.distance == picks[rank].distance
@@ -97,8 +82,7 @@ spec fn are_nearest(
 // for every other episode that's close enough.
 pub spec fn are_rightful(
   picks: [Candidate],
-  series: [F64],
-  matched: History,
+  history: History,
   horizon: Int,
   settings: Settings,
 ) -> Bool {
@@ -108,14 +92,14 @@ pub spec fn are_rightful(
   selection.are_separate(picks, lead_up + horizon)
     and selection.are_in_order(picks)
     and (every pick in picks {
-      is_episode(series, lead_up, horizon, cycle, pick.start)
+      is_episode(history.series, lead_up, horizon, cycle, pick.start)
         and pick.distance
-          <= distance(matched, settings, pick.start)
+          <= distance(history, settings, pick.start)
           <= rounding.reach(pick.distance)
     })
     and every other: Candidate {
-      if is_episode(series, lead_up, horizon, cycle, other.start)
-          and other.distance == distance(matched, settings, other.start)
+      if is_episode(history.series, lead_up, horizon, cycle, other.start)
+          and other.distance == distance(history, settings, other.start)
           and other.distance <= max_distance {
         selection.is_accounted_for(other, picks, lead_up + horizon, max_episodes)
       }
@@ -127,8 +111,7 @@ pub proof fn picks_are_rightful(
   picks: [Candidate],
   all: [Candidate],
   places: Int,
-  series: [F64],
-  matched: History,
+  history: History,
   horizon: Int,
   settings: Settings,
 ) {
@@ -136,15 +119,15 @@ pub proof fn picks_are_rightful(
 
   require places >= settings.max_episodes, horizon >= 1
   require every other in all {
-    is_episode(series, settings.lead_up, horizon, settings.cycle, other.start)
-      and formula.are_equal(other.distance, distance(matched, settings, other.start))
+    is_episode(history.series, settings.lead_up, horizon, settings.cycle, other.start)
+      and formula.are_equal(other.distance, distance(history, settings, other.start))
       and if other.distance <= settings.max_distance {
         selection.is_accounted_for(other, picks, length, places)
       }
   }
 
-  require every start in 0..series.size {
-    if is_episode(series, settings.lead_up, horizon, settings.cycle, start) {
+  require every start in 0..history.series.size {
+    if is_episode(history.series, settings.lead_up, horizon, settings.cycle, start) {
       any other in all { other.start == start }
     }
   }
@@ -152,11 +135,12 @@ pub proof fn picks_are_rightful(
   require selection.are_separate(picks, length), selection.are_in_order(picks)
   require every pick in picks { selection.stands_for_one(pick, all) }
 
-  claim are_rightful(picks, series, matched, horizon, settings)
+  claim are_rightful(picks, history, horizon, settings)
 }
 
 spec fn distance(history: History, settings: Settings, start: Int) -> F64 {
-  formula.distance(history, settings.lead_up, settings.context_weight, settings.max_distance, start)
+  bridged = lines.bridged_history(history, settings.max_gap)
+  formula.distance(bridged, settings.lead_up, settings.context_weight, settings.max_distance, start)
 }
 
 // It's over before the recent lead-up begins, and its continuation was fully observed and starts a

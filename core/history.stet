@@ -68,7 +68,8 @@ pub fn History.before(self, at: Size) -> History {
   }
 }
 
-pub fn is_observed(reading: F64) -> Bool { not reading.is_nan() }
+// A bridged value is present too, though it wasn't observed.
+pub fn is_present(value: F64) -> Bool { not value.is_nan() }
 
 fn is_out_of_range(reading: F64) -> Bool { reading.abs() > largest_reading }
 

@@ -1,6 +1,6 @@
 test "a missing reading is accepted" {
   series = [1.0, F64.nan(), -1e290]
-  expect History.checked(series, []).series.map(is_observed) == [true, false, true]
+  expect History.checked(series, []).series.map(is_present) == [true, false, true]
 }
 
 test "an infinite or enormous reading is refused, with its place" {

@@ -2,10 +2,9 @@
 
 import ./blend { Episode, Forecast, Level }
 import ./formula
-import ./gaps { Bridged }
+import ./gaps { Views }
 import ./grounds
 import ./history { History, Weight }
-import ./lines
 import ./promises
 import ./search { Count, LeadUp, Refusal, Search }
 
@@ -35,21 +34,20 @@ pub fn outcome(history: History, horizon: Count, settings: Settings) -> Outcome 
   claim grounds.justify(result, history, horizon, settings)
 
   Settings { lead_up, max_episodes, level, context_weight, max_distance, cycle, max_gap } = settings
-  bridged = Bridged.new(history, max_gap)
-  matched = bridged.history()
+  views = Views.new(history, max_gap)
   nearest = {
-    found = Search.new(matched, history.series, horizon, lead_up, cycle)
+    found = Search.new(views, horizon, lead_up, cycle)
     proof search.lists_every_episode(
-      found, matched, history.series, lead_up, horizon, cycle, context_weight, max_distance,
+      found, views, lead_up, horizon, cycle, context_weight, max_distance,
     )
     found.nearest(context_weight, max_episodes, max_distance)
   } catch refusal {
     return :declined(refusal)
   }
 
-  prove grounds.are_rightful(nearest, history.series, matched, horizon, settings)
+  prove grounds.are_rightful(nearest, history, horizon, settings)
   chosen = nearest.first_items(max_episodes)
-  :forecast(blend.of(history.series, matched.series, chosen, lead_up, horizon, level))
+  :forecast(blend.of(views, chosen, lead_up, horizon, level))
 }
 
 // Returns the `outcome` of each choice, and shares the work among neighbors that are alike.
@@ -83,15 +81,8 @@ fn outcomes_of_one_search(history: History, horizon: Count, group: [Settings]) -
 
   claim are_sound(result, history, horizon, group)
 
-  bridged = Bridged.new(history, group[0].max_gap)
-  matched = bridged.history()
-  found = Search.new(
-    matched,
-    history.series,
-    horizon,
-    group[0].lead_up,
-    group[0].cycle,
-  ) catch refusal {
+  views = Views.new(history, group[0].max_gap)
+  found = Search.new(views, horizon, group[0].lead_up, group[0].cycle) catch refusal {
     return List.filled(group.size, Outcome.declined(refusal))
   }
 
@@ -104,7 +95,7 @@ fn outcomes_of_one_search(history: History, horizon: Count, group: [Settings]) -
       group[all.size..].chunks_by(settings => (settings.context_weight, settings.max_distance)),
     )
 
-    all.append(outcomes_from(found, history, matched, horizon, alike))
+    all.append(outcomes_from(found, views, horizon, alike))
   }
 
   all
@@ -112,13 +103,9 @@ fn outcomes_of_one_search(history: History, horizon: Count, group: [Settings]) -
 
 // These choices differ only in `max_episodes` and `level`. Episodes are picked nearest first, so
 // one list serves them all, and each takes as many from its front as it allows.
-fn outcomes_from(
-  found: Search,
-  history: History,
-  matched: History,
-  horizon: Count,
-  alike: [Settings],
-) -> List<Outcome> {
+fn outcomes_from(found: Search, views: Views, horizon: Count, alike: [Settings]) -> List<Outcome> {
+  spec history = views.observed
+
   proved require alike.size > 0 and every settings in alike {
     settings.lead_up == alike[0].lead_up
       and settings.cycle == alike[0].cycle
@@ -127,17 +114,16 @@ fn outcomes_from(
       and settings.max_distance == alike[0].max_distance
   }
 
-  proved require identical(matched, lines.bridged_history(history, alike[0].max_gap))
-  proved require found.is_of(matched, history.series, alike[0].lead_up, horizon, alike[0].cycle)
+  proved require views.bridge_up_to(alike[0].max_gap)
+  proved require found.is_of(views, alike[0].lead_up, horizon, alike[0].cycle)
   proved require history.series.size >= grounds.needs(alike[0].lead_up, horizon, alike[0].cycle)
-    and not grounds.has_recent_gaps(matched.series, alike[0].lead_up)
+    and not grounds.has_recent_gaps(views.bridged().series, alike[0].lead_up)
 
   claim are_sound(result, history, horizon, alike)
 
   widest = alike.max_by(settings => settings.max_episodes) else panic("a group has no choices")
   proof search.lists_every_episode(
-    found, matched, history.series, widest.lead_up, horizon, widest.cycle, widest.context_weight,
-    widest.max_distance,
+    found, views, widest.lead_up, horizon, widest.cycle, widest.context_weight, widest.max_distance,
   )
   nearest = found.nearest(
     widest.context_weight, widest.max_episodes, widest.max_distance,
@@ -156,8 +142,7 @@ fn outcomes_from(
 
   alike.map(settings => {
     chosen = nearest.first_items(settings.max_episodes)
-    forecast =
-      blend.of(history.series, matched.series, chosen, settings.lead_up, horizon, settings.level)
+    forecast = blend.of(views, chosen, settings.lead_up, horizon, settings.level)
     proof formula.ignores_signs_of_zeros(
       (widest.context_weight, settings.context_weight),
       (widest.max_distance, settings.max_distance),
@@ -166,8 +151,7 @@ fn outcomes_from(
       nearest,
       found.candidates(widest.context_weight, widest.max_distance),
       widest.max_episodes,
-      history.series,
-      matched,
+      history,
       horizon,
       settings,
     )

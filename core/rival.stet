@@ -1,6 +1,6 @@
 // Compares a forecast with the second rival, which repeats the last cycle.
 
-import ./history { is_observed }
+import ./history { is_present }
 import ./predict { Outcome }
 import ./search { Count }
 
@@ -18,7 +18,7 @@ pub fn errors_of(outcome: Outcome, series: [F64], at: Size, cycle: Count) -> Cyc
   var errors = CycleErrors { readings: 0, forecast: 0.0, last_cycle: 0.0 }
   for step, predicted in forecast.values {
     actual = series[at + step]
-    if not is_observed(actual) { continue }
+    if not is_present(actual) { continue }
     repeat = repeats[step] else continue
     errors.readings += 1
     errors.forecast += (predicted - actual).abs()
@@ -60,7 +60,7 @@ fn latest_observed(known: [F64], from: Int, cycle: Count) -> F64? {
     // Only gaps have been passed over, so the answer from here is still the one from the start.
     invariant identical(repeated(known, at, cycle), repeated(known, from, cycle))
 
-    if is_observed(known[at]) { return known[at] }
+    if is_present(known[at]) { return known[at] }
     at -= cycle
   }
 

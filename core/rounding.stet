@@ -1,6 +1,6 @@
 // How far apart two figures have to be before the difference is more than rounding.
 
-import ./history { is_observed }
+import ./history { is_present }
 import ./predict { Outcome }
 
 // Distances have no units, so one margin serves them all.
@@ -28,7 +28,7 @@ pub fn margin_of(outcome: Outcome, series: [F64], at: Int) -> F64 {
     // A flat episode is shifted exactly in any units, so a fill value needn't widen the margin.
     readings = series[episode.start..episode.end]
     level = series[episode.continues_at]
-    if readings.any(reading => is_observed(reading) and reading != level) {
+    if readings.any(reading => is_present(reading) and reading != level) {
       size = max(size, largest(readings))
     }
   }

@@ -2,33 +2,33 @@
 // units. The largest moves are left out, or one wild reading would make all of the past look close.
 
 import sorted
-import ./history { is_observed }
+import ./history { is_present }
 import ./rounding { reach }
 
 // Returns the spread of the last `lead_up` readings, or the median spread of such stretches if
 // that's larger. A dramatic lead-up is then judged by its own size, and a quiet one isn't asked to
 // have its noise matched.
-pub fn of_series(series: [F64], lead_up: Int) -> F64 {
-  require 1 <= lead_up <= series.size
+pub fn of_series(bridged: [F64], lead_up: Int) -> F64 {
+  require 1 <= lead_up <= bridged.size
 
   var spreads = List<F64>()
-  for stretch in series[series.size % lead_up..].chunks(lead_up) {
-    if is_mostly_observed(stretch) { spreads.push(spread(stretch)) }
+  for stretch in bridged[bridged.size % lead_up..].chunks(lead_up) {
+    if is_mostly_present(stretch) { spreads.push(spread(stretch)) }
   }
 
-  max(spread(series.last_items(lead_up)), median(edit spreads) else 0.0)
+  max(spread(bridged.last_items(lead_up)), median(edit spreads) else 0.0)
 }
 
 // Returns a quarter of a resting channel's swing, since its median deviation would only measure the
 // noise while it's off. For any other, it's a standard deviation that's estimated from that median.
-pub fn of_channel(values: [F64]) -> F64 {
-  var observed = values.filter(is_observed)
-  count = observed.size
-  center = median(edit observed) else return 0.0
+pub fn of_channel(bridged: [F64]) -> F64 {
+  var present = bridged.filter(is_present)
+  count = present.size
+  center = median(edit present) else return 0.0
 
   // Readings that equal the median are left out, or a flag that's very seldom set would have no
   // scale.
-  var deviations = observed
+  var deviations = present
   for edit value in deviations { value = (value - center).abs() }
   deviations.retain(deviation => deviation > 0.0)
   if resting_swing(edit deviations, count) is some(swing) { return swing / 4.0 }
@@ -45,19 +45,19 @@ fn resting_swing(edit deviations: [F64], count: Size) -> F64? {
   if 2 * times_on <= count { swing } else { none }
 }
 
-pub fn is_mostly_observed(stretch: [F64]) -> Bool { stretch.count(is_observed) > stretch.size / 2 }
+pub fn is_mostly_present(stretch: [F64]) -> Bool { stretch.count(is_present) > stretch.size / 2 }
 
-// Returns the standard deviation of the observed readings, which is exactly 0 if they're all equal.
+// Returns the standard deviation of the values that are present. It's exactly 0 if they're equal.
 fn spread(stretch: [F64]) -> F64 {
-  observed = stretch.filter(is_observed)
-  (some(low), some(high)) = (observed.min(), observed.max()) else return 0.0
+  present = stretch.filter(is_present)
+  (some(low), some(high)) = (present.min(), present.max()) else return 0.0
   if low == high { return 0.0 }
 
   // Squares of the readings themselves could overflow, or round to zero.
   range = high - low
-  count = F64(observed.size)
-  mean = observed.sum(value => (value - low) / range) / count
-  range * (observed.sum(value => ((value - low) / range - mean).powi(2)) / count).sqrt()
+  count = F64(present.size)
+  mean = present.sum(value => (value - low) / range) / count
+  range * (present.sum(value => ((value - low) / range - mean).powi(2)) / count).sqrt()
 }
 
 // Of two middle values, this returns the lower.

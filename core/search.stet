@@ -2,10 +2,11 @@
 
 import ./distance
 import ./formula
+import ./gaps { Views }
 import ./grounds { has_no_gap, has_recent_gaps, is_episode, needs }
-import ./history { Channel, History, Weight, is_observed }
+import ./history { Channel, Weight, is_present }
 import ./rounding
-import ./scale { is_mostly_observed }
+import ./scale { is_mostly_present }
 import ./selection { Candidate }
 
 pub type Count = Size where it >= 1
@@ -54,34 +55,28 @@ pub type Search {
     every j, b in @stretches { i >= j or a.start < b.start }
   }
 
-// Lead-ups are compared in `history`, whose gaps may be bridged. Continuations have to be whole in
-// `observed`, which is its series as the caller gave it.
-pub fn Search.new(
-  history: History,
-  observed: [F64],
-  horizon: Count,
-  lead_up: LeadUp,
-  cycle: Count,
-) -> Search fails Refusal {
-  proved require observed.size == history.series.size
-
-  claim if history.series.size < needs(lead_up, horizon, cycle) {
+// Lead-ups are compared with their gaps bridged, but a continuation has to be fully observed.
+pub fn Search.new(views: Views, horizon: Count, lead_up: LeadUp, cycle: Count) -> Search
+    fails Refusal {
+  claim if views.observed.series.size < needs(lead_up, horizon, cycle) {
     fails :too_little_history(needed) and needed == needs(lead_up, horizon, cycle)
-  } else if has_recent_gaps(history.series, lead_up) {
+  } else if has_recent_gaps(views.bridged().series, lead_up) {
     fails :recent_gaps(none)
   } else {
-    succeeds and result.is_of(history, observed, lead_up, horizon, cycle)
+    succeeds and result.is_of(views, lead_up, horizon, cycle)
   }
 
-  series = history.series
+  observed = views.observed.series
   needed = readings_needed(lead_up, horizon, cycle)
-  if series.size < needed { fail :too_little_history(needed) }
-  if not is_mostly_observed(series.last_items(lead_up)) { fail :recent_gaps(none) }
+  if observed.size < needed { fail :too_little_history(needed) }
 
-  count = series.size - needed + 1
+  bridged = views.bridged()
+  if not is_mostly_present(bridged.series.last_items(lead_up)) { fail :recent_gaps(none) }
+
+  count = observed.size - needed + 1
   starts = usable_starts(observed, lead_up, horizon, cycle, count)
-  shapes = distance.of_shapes(series, lead_up, starts)
-  contexts = context_distances(history.context, lead_up, starts)
+  shapes = distance.of_shapes(bridged.series, lead_up, starts)
+  contexts = context_distances(bridged.context, lead_up, starts)
   stretches = List.filled_by(starts.size, index => Stretch {
     start: starts[index],
     shape: shapes[index],
@@ -91,7 +86,7 @@ pub fn Search.new(
   Search {
     episode_length: lead_up + horizon,
     stretches,
-    unusable_channel: unusable_channel(history.context, lead_up),
+    unusable_channel: unusable_channel(bridged.context, lead_up),
   }
 }
 
@@ -181,7 +176,7 @@ spec fn explains(refusal: Refusal, candidates: [Candidate]) -> Bool {
 
 // Returns the starts in `0..count` of the episodes whose continuations are in step and have no gap.
 fn usable_starts(
-  series: [F64],
+  observed: [F64],
   lead_up: LeadUp,
   horizon: Count,
   cycle: Count,
@@ -190,27 +185,27 @@ fn usable_starts(
   claim distance.are_rising(result)
   claim every start in result {
     start < count
-      and has_no_gap(series, start + lead_up, start + lead_up + horizon)
-      and is_in_step(start + lead_up, series.size, cycle)
+      and has_no_gap(observed, start + lead_up, start + lead_up + horizon)
+      and is_in_step(start + lead_up, observed.size, cycle)
   }
 
   claim every start in 0..count {
-    if has_no_gap(series, start + lead_up, start + lead_up + horizon)
-        and is_in_step(start + lead_up, series.size, cycle) {
+    if has_no_gap(observed, start + lead_up, start + lead_up + horizon)
+        and is_in_step(start + lead_up, observed.size, cycle) {
       any found in result { found == start }
     }
   }
 
   var starts = List<Size>(), unbroken_from: Int = lead_up
   for at in lead_up..lead_up + horizon + count - 1 {
-    invariant has_no_gap(series, unbroken_from, at)
+    invariant has_no_gap(observed, unbroken_from, at)
     invariant unbroken_from == lead_up
-      or (lead_up < unbroken_from <= at and series[unbroken_from - 1].is_nan())
+      or (lead_up < unbroken_from <= at and observed[unbroken_from - 1].is_nan())
 
-    if not is_observed(series[at]) {
+    if not is_present(observed[at]) {
       unbroken_from = at + 1
     } else if at + 1 - unbroken_from >= horizon
-        and is_in_step(at + 1 - horizon, series.size, cycle) {
+        and is_in_step(at + 1 - horizon, observed.size, cycle) {
       starts.push(at + 1 - horizon - lead_up)
     }
   }
@@ -223,15 +218,15 @@ fn is_in_step(continues_at: Int, forecast_point: Size, cycle: Count) -> Bool {
   cycle == 1 or (forecast_point - continues_at) % cycle == 0
 }
 
-fn context_distances(context: [Channel], lead_up: LeadUp, starts: [Size]) -> List<F64> {
+fn context_distances(bridged: [Channel], lead_up: LeadUp, starts: [Size]) -> List<F64> {
   proved require distance.are_rising(starts)
 
   claim result.size == starts.size and every index, total in result {
-    identical(total, formula.context_square(context, lead_up, starts[index]))
+    identical(total, formula.context_square(bridged, lead_up, starts[index]))
   }
 
   var totals = List.filled(starts.size, 0.0)
-  for channel in context {
+  for channel in bridged {
     if channel.weight == 0.0 { continue }
     squares = distance.of_values(channel.values, lead_up, starts)
     for index, edit total in totals { total += channel.weight * squares[index] }
@@ -240,11 +235,11 @@ fn context_distances(context: [Channel], lead_up: LeadUp, starts: [Size]) -> Lis
   totals
 }
 
-fn unusable_channel(context: [Channel], lead_up: LeadUp) -> Text? {
-  claim names(result, grounds.first_with_gaps(context, lead_up))
+fn unusable_channel(bridged: [Channel], lead_up: LeadUp) -> Text? {
+  claim names(result, grounds.first_with_gaps(bridged, lead_up))
 
-  context.first_where(channel => {
-    channel.weight > 0.0 and not is_mostly_observed(channel.values.last_items(lead_up))
+  bridged.first_where(channel => {
+    channel.weight > 0.0 and not is_mostly_present(channel.values.last_items(lead_up))
   })?.name
 }
 
@@ -253,26 +248,20 @@ spec fn names(name: Text?, channel: Channel?) -> Bool {
 }
 
 // It has every possible episode and no others, each with the parts of its true distance.
-pub spec fn Search.is_of(
-  self,
-  history: History,
-  observed: [F64],
-  lead_up: Int,
-  horizon: Int,
-  cycle: Count,
-) -> Bool {
-  series = history.series
+pub spec fn Search.is_of(self, views: Views, lead_up: Int, horizon: Int, cycle: Count) -> Bool {
+  observed = views.observed.series
+  bridged = views.bridged()
   @episode_length == lead_up + horizon
-    and names(@unusable_channel, grounds.first_with_gaps(history.context, lead_up))
+    and names(@unusable_channel, grounds.first_with_gaps(bridged.context, lead_up))
     and (every stretch in @stretches {
       is_episode(observed, lead_up, horizon, cycle, stretch.start)
-        and identical(stretch.shape, formula.shape_square(series, lead_up, stretch.start))
+        and identical(stretch.shape, formula.shape_square(bridged.series, lead_up, stretch.start))
         and identical(
           stretch.context,
-          formula.context_square(history.context, lead_up, stretch.start),
+          formula.context_square(bridged.context, lead_up, stretch.start),
         )
     })
-    and every start in 0..series.size {
+    and every start in 0..observed.size {
       if is_episode(observed, lead_up, horizon, cycle, start) {
         any stretch in @stretches { stretch.start == start }
       }
@@ -282,27 +271,27 @@ pub spec fn Search.is_of(
 // There's a candidate for every possible episode and for nothing else, at its true distance.
 pub proof fn lists_every_episode(
   search: Search,
-  history: History,
-  observed: [F64],
+  views: Views,
   lead_up: Int,
   horizon: Int,
   cycle: Count,
   context_weight: Weight,
   max_distance: F64,
 ) {
-  require search.is_of(history, observed, lead_up, horizon, cycle)
+  require search.is_of(views, lead_up, horizon, cycle)
 
+  spec observed = views.observed.series
   spec all = search.candidates(context_weight, max_distance)
 
   claim every candidate in all {
     is_episode(observed, lead_up, horizon, cycle, candidate.start)
       and identical(
         candidate.distance,
-        formula.distance(history, lead_up, context_weight, max_distance, candidate.start),
+        formula.distance(views.bridged(), lead_up, context_weight, max_distance, candidate.start),
       )
   }
 
-  claim every start in 0..history.series.size {
+  claim every start in 0..views.observed.series.size {
     if is_episode(observed, lead_up, horizon, cycle, start) {
       any candidate in all { candidate.start == start }
     }

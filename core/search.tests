@@ -1,10 +1,11 @@
 import random
+import ./history { History }
 
 const gap = F64.nan()
 
 // Searches with a lead-up of two readings and a horizon of two.
 fn starts(series: [F64], context: [Channel] = [], context_weight: Weight = 1.0) -> List<Size> {
-  search = Search.new(History { series, context }, series, 2, 2, 1)
+  search = Search.new(Views(History { series, context }, 0), 2, 2, 1)
   search.nearest(context_weight, 9, 0.5).map(candidate => candidate.start)
 }
 

@@ -3,24 +3,32 @@
 
 import analogs { Channel, Episode, Forecast, Outcome, Settings }
 
+// The series and the channels that count, with their short gaps bridged.
+data Bridged { series: List<F64>, channels: List<Channel> }
+
 // What `analogs.forecast_with` should return, apart from rounding.
 pub fn outcome(series: [F64], horizon: Int, settings: Settings, context: [Channel]) -> Outcome {
   lead_up = settings.lead_up
   needed = readings_needed(settings, horizon)
   if series.size < needed { return :declined(:too_little_history(needed)) }
-  joined = bridged(series, settings.max_gap)
-  if has_recent_gaps(joined, lead_up) { return :declined(:recent_gaps(none)) }
 
   weighted = context.filter(channel => channel.weight > 0.0 and settings.context_weight > 0.0)
-  lines = weighted.map(channel => bridged(channel.values, settings.max_gap))
-  channels =
-    List.filled_by(lines.size, index => Channel { ..weighted[index], values: lines[index] })
-  for channel in channels {
+  lines = weighted.map(channel => bridge(channel.values, settings.max_gap))
+  bridged = Bridged {
+    series: bridge(series, settings.max_gap),
+    channels: List.filled_by(lines.size, index => Channel {
+      ..weighted[index],
+      values: lines[index],
+    }),
+  }
+
+  if has_recent_gaps(bridged.series, lead_up) { return :declined(:recent_gaps(none)) }
+  for channel in bridged.channels {
     if has_recent_gaps(channel.values, lead_up) { return :declined(:recent_gaps(channel.name)) }
   }
 
-  ranked = complete_episodes(series, joined, horizon, settings, channels)
-    .sorted_by(episode => episode.distance)
+  ranked =
+    complete_episodes(series, bridged, horizon, settings).sorted_by(episode => episode.distance)
   nearest = ranked.first() else return :declined(:no_complete_episode)
   if nearest.distance > settings.max_distance { return :declined(:nothing_close(nearest.distance)) }
 
@@ -85,7 +93,7 @@ pub fn readings_needed(settings: Settings, horizon: Int) -> Int {
 }
 
 // From each missing reading, this looks both ways for the ends of its gap.
-fn bridged(values: [F64], max_gap: Int) -> List<F64> {
+fn bridge(values: [F64], max_gap: Int) -> List<F64> {
   List.filled_by(values.size, at => {
     if not values[at].is_nan() { return values[at] }
     var first = at, last = at
@@ -104,29 +112,27 @@ fn has_recent_gaps(values: [F64], lead_up: Int) -> Bool {
 }
 
 // Every episode that's in step and lacks no reading that it needs. They have no weights yet.
-// `joined` and the channels have their short gaps bridged.
 fn complete_episodes(
   series: [F64],
-  joined: [F64],
+  bridged: Bridged,
   horizon: Int,
   settings: Settings,
-  channels: [Channel],
 ) -> List<Episode> {
   lead_up = settings.lead_up
-  unit = series_scale(joined, lead_up)
-  channel_units = channels.map(channel => channel_scale(channel.values))
+  unit = series_scale(bridged.series, lead_up)
+  channel_units = bridged.channels.map(channel => channel_scale(channel.values))
 
   var episodes = List<Episode>()
   for start in 0..=series.size - 2 * lead_up - horizon {
     (continues_at, end) = (start + lead_up, start + lead_up + horizon)
     if continues_at % settings.cycle != series.size % settings.cycle { continue }
 
-    gaps = differences(joined, start, lead_up)
-    channel_gaps = channels.map(channel => differences(channel.values, start, lead_up))
+    gaps = differences(bridged.series, start, lead_up)
+    channel_gaps = bridged.channels.map(channel => differences(channel.values, start, lead_up))
     if has_gap(series[continues_at..end]) or has_gap(gaps) or channel_gaps.any(has_gap) { continue }
 
     var square = in_units(deviation(gaps), unit).powi(2)
-    for index, channel in channels {
+    for index, channel in bridged.channels {
       apart = in_units(root_mean_square(channel_gaps[index]), channel_units[index])
       square += settings.context_weight * channel.weight * apart * apart
     }
@@ -158,7 +164,7 @@ fn blend(series: [F64], horizon: Int, episodes: [Episode]) -> Forecast {
   forecast
 }
 
-// Each observed reading of the recent lead-up, less its counterpart in the one at `start`.
+// Each value of the recent lead-up, less its counterpart in the one at `start`.
 fn differences(values: [F64], start: Int, lead_up: Int) -> List<F64> {
   var result = List<F64>()
   for step, reading in values.last_items(lead_up) {
