@@ -4,15 +4,14 @@
 
 pub module
 
-import ./core/accuracy
 import ./core/backtest
 import ./core/blend
+import ./core/fairness
 import ./core/grounds
 import ./core/history { History }
 import ./core/predict
 import ./core/promises
 import ./core/record
-import ./core/rival
 import ./core/search
 import ./core/tuning { Plan }
 
@@ -27,9 +26,9 @@ pub type Settings = predict.Settings
 pub type Weight = history.Weight
 
 // What comes back.
-pub type CycleErrors = rival.CycleErrors
+pub type CycleErrors = record.CycleErrors
 pub type Episode = blend.Episode
-pub type Errors = accuracy.Errors
+pub type Errors = record.Errors
 pub type Forecast = blend.Forecast
 pub type InvalidInput = history.InvalidInput
 pub type Outcome = predict.Outcome
@@ -113,14 +112,13 @@ pub fn forecast(
     result.record.trials.size == min(options.backtests, max(series.size - 1, 0) / horizon)
       and every index, trial in result.record.trials {
         trial.at == series.size - (index + 1) * horizon
-          and accuracy.are_fair(trial.errors, trial.outcome, series, trial.at)
       }
   }
 
-  // Every trial meets the same second rival, whichever cycle won it.
+  // Every trial is judged fairly against the same two rivals, whichever cycle won it.
   claim if succeeds {
     options.has_longest_cycle(result.record.cycle) and every trial in result.record.trials {
-      rival.is_fair(trial.cycle_errors, trial.outcome, series, trial.at, result.record.cycle)
+      fairness.is_fair_trial(trial, series, result.record.cycle)
     }
   }
 

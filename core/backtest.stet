@@ -3,12 +3,10 @@
 // Each trial chooses its own settings, from the rounds that had ended by then. Judging today's
 // settings by the rounds that chose them would use hindsight, and flatter the record.
 
-import ./accuracy
+import ./fairness { is_fair_trial }
 import ./history { History }
 import ./predict { Outcome, Settings }
 import ./record { Record, Trial }
-import ./rival
-import ./rounding
 import ./tuning { Plan, Round, are_rounds }
 
 pub data Report { outcome: Outcome, settings: Settings, record: Record }
@@ -21,8 +19,7 @@ pub fn report(history: History, plan: Plan) -> Report {
     past.at == history.series.size - (index + 1) * plan.horizon
       and past.at >= 1
       and says_now(history.before(past.at), plan, past.settings, past.outcome)
-      and accuracy.are_fair(past.errors, past.outcome, history.series, past.at)
-      and rival.is_fair(past.cycle_errors, past.outcome, history.series, past.at, plan.rival_cycle)
+      and is_fair_trial(past, history.series, plan.rival_cycle)
   }
 
   // The oldest trial needs as many rounds before it as today's forecast does.
@@ -44,23 +41,19 @@ fn trial(history: History, plan: Plan, rounds: [Round], back: Int) -> Trial {
 
   claim result.at == history.series.size - back * plan.horizon and result.at >= 1
   claim says_now(history.before(result.at), plan, result.settings, result.outcome)
-  claim accuracy.are_fair(result.errors, result.outcome, history.series, result.at)
-  claim rival.is_fair(
-    result.cycle_errors, result.outcome, history.series, result.at, plan.rival_cycle,
-  )
+  claim is_fair_trial(result, history.series, plan.rival_cycle)
 
   at = history.series.size - back * plan.horizon
   proof older_rounds_are_shared(history, plan, rounds, back, at)
   settings = tuning.best(plan, at, rounds[back..].first_items(plan.backtests))
   outcome = predict.outcome(history.before(at), plan.horizon, settings)
-  Trial {
-    at,
-    settings,
+  proof fairness.every_forecast_has_a_last_value(
     outcome,
-    errors: accuracy.of(outcome, history.series, at),
-    cycle_errors: rival.errors_of(outcome, history.series, at, plan.rival_cycle),
-    margin: rounding.margin_of(outcome, history.series, at),
-  }
+    history.before(at),
+    plan.horizon,
+    settings,
+  )
+  record.judge(outcome, settings, history.series, at, plan.rival_cycle)
 }
 
 // These are the settings and the outcome that follow from this history alone.

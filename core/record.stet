@@ -1,10 +1,17 @@
 // How the forecaster has done against simply repeating the last value, and the last cycle.
 
-import ./accuracy { Errors }
+import ./fairness { shown_score }
 import ./predict { Outcome, Settings }
-import ./rival { CycleErrors }
+import ./rivals { Rival, Score }
 import ./rounding { saved }
 import ./search { Count }
+
+// The absolute errors of the forecast and of repeating the last value, each added up over the same
+// observed readings.
+pub data Errors { readings: Int, forecast: F64, last_value: F64 }
+
+// The same for repeating the last cycle. Readings that it has no prediction for are left out.
+pub data CycleErrors { readings: Int, forecast: F64, last_cycle: F64 }
 
 // What the package would have said just before reading `at` arrived, and how that turned out.
 // There are no errors if it declined.
@@ -16,6 +23,44 @@ pub data Trial {
   cycle_errors: CycleErrors? = none,
   // Total errors that differ by no more than this are a draw, since rounding could explain it.
   margin: F64 = 0.0,
+}
+
+// Compares an outcome that was made just before reading `at` with both rivals.
+pub fn judge(
+  take outcome: Outcome,
+  settings: Settings,
+  series: [F64],
+  at: Size,
+  cycle: Count,
+) -> Trial {
+  Trial {
+    at,
+    settings,
+    errors: rivals.score(outcome, series, at, rivals.last_value_cycle).map(score => {
+      Errors { readings: score.readings, forecast: score.forecast, last_value: score.rival }
+    }),
+    cycle_errors: rivals.score(outcome, series, at, cycle).map(score => {
+      CycleErrors { readings: score.readings, forecast: score.forecast, last_cycle: score.rival }
+    }),
+    margin: rounding.margin_of(outcome, series, at),
+    outcome,
+  }
+}
+
+fn Trial.score(self, rival: Rival) -> Score? {
+  claim identical(result, shown_score(self, rival))
+
+  match rival {
+    :last_value => {
+      Errors { readings, forecast, last_value } = try @errors
+      Score { readings, forecast, rival: last_value }
+    }
+
+    :last_cycle => {
+      CycleErrors { readings, forecast, last_cycle } = try @cycle_errors
+      Score { readings, forecast, rival: last_cycle }
+    }
+  }
 }
 
 // The trials are one horizon apart, latest first. In all of them, the second rival repeats `cycle`.
@@ -35,42 +80,34 @@ pub fn Record.declined(self) -> Int {
 
 // In how many trials the forecast was better than the last value, by more than rounding.
 pub fn Record.wins(self) -> Int {
-  claim result == @trials.count(trial => {
-    trial.errors is some(both) and is_win(both.last_value - both.forecast, trial.margin)
-  })
+  claim result == @trials.count(trial => is_win(trial, :last_value))
 
-  @trials.count(trial => {
-    trial.errors is some(both) and saved(both.forecast, both.last_value, trial.margin) > 0.0
-  })
+  @wins_against(:last_value)
 }
 
 // In how many trials it was worse, by more than rounding.
 pub fn Record.losses(self) -> Int {
-  claim result == @trials.count(trial => {
-    trial.errors is some(both) and is_loss(both.last_value - both.forecast, trial.margin)
-  })
+  claim result == @trials.count(trial => is_loss(trial, :last_value))
 
-  @trials.count(trial => {
-    trial.errors is some(both) and saved(both.forecast, both.last_value, trial.margin) < 0.0
-  })
+  @losses_against(:last_value)
 }
 
 // The forecasts' mean absolute error, or none if no forecast could be checked against a reading.
 pub fn Record.mean_error(self) -> F64? {
-  claim is_mean(result, @judged().sum(both => both.forecast), @judged().sum(both => both.readings))
+  spec shown = @shown_scores(:last_value)
 
-  @per_reading(errors => errors.forecast)
+  claim is_mean(result, shown.sum(score => score.forecast), shown.sum(score => score.readings))
+
+  per_reading(@scores(:last_value), score => score.forecast)
 }
 
 // The mean absolute error of repeating the last value, on the same readings.
 pub fn Record.last_value_error(self) -> F64? {
-  claim is_mean(
-    result,
-    @judged().sum(both => both.last_value),
-    @judged().sum(both => both.readings),
-  )
+  spec shown = @shown_scores(:last_value)
 
-  @per_reading(errors => errors.last_value)
+  claim is_mean(result, shown.sum(score => score.rival), shown.sum(score => score.readings))
+
+  per_reading(@scores(:last_value), score => score.rival)
 }
 
 // The share of the last value's error that the forecasts avoided: 1 is perfect, and below 0 they
@@ -83,47 +120,35 @@ pub fn Record.skill(self) -> F64? {
 
 // Like `wins`, but against repeating the last cycle.
 pub fn Record.cycle_wins(self) -> Int {
-  claim result == @trials.count(trial => {
-    trial.cycle_errors is some(both) and is_win(both.last_cycle - both.forecast, trial.margin)
-  })
+  claim result == @trials.count(trial => is_win(trial, :last_cycle))
 
-  @trials.count(trial => {
-    trial.cycle_errors is some(both) and saved(both.forecast, both.last_cycle, trial.margin) > 0.0
-  })
+  @wins_against(:last_cycle)
 }
 
 // Like `losses`, but against repeating the last cycle.
 pub fn Record.cycle_losses(self) -> Int {
-  claim result == @trials.count(trial => {
-    trial.cycle_errors is some(both) and is_loss(both.last_cycle - both.forecast, trial.margin)
-  })
+  claim result == @trials.count(trial => is_loss(trial, :last_cycle))
 
-  @trials.count(trial => {
-    trial.cycle_errors is some(both) and saved(both.forecast, both.last_cycle, trial.margin) < 0.0
-  })
+  @losses_against(:last_cycle)
 }
 
 // The forecasts' mean absolute error on just the readings that the last cycle could predict, or
 // none if there were no such readings.
 pub fn Record.cycle_mean_error(self) -> F64? {
-  claim is_mean(
-    result,
-    @cycle_judged().sum(both => both.forecast),
-    @cycle_judged().sum(both => both.readings),
-  )
+  spec shown = @shown_scores(:last_cycle)
 
-  @per_cycle_reading(errors => errors.forecast)
+  claim is_mean(result, shown.sum(score => score.forecast), shown.sum(score => score.readings))
+
+  per_reading(@scores(:last_cycle), score => score.forecast)
 }
 
 // The mean absolute error of repeating the last cycle, on the same readings.
 pub fn Record.last_cycle_error(self) -> F64? {
-  claim is_mean(
-    result,
-    @cycle_judged().sum(both => both.last_cycle),
-    @cycle_judged().sum(both => both.readings),
-  )
+  spec shown = @shown_scores(:last_cycle)
 
-  @per_cycle_reading(errors => errors.last_cycle)
+  claim is_mean(result, shown.sum(score => score.rival), shown.sum(score => score.readings))
+
+  per_reading(@scores(:last_cycle), score => score.rival)
 }
 
 // Like `skill`, but against repeating the last cycle.
@@ -133,23 +158,25 @@ pub fn Record.cycle_skill(self) -> F64? {
   share_avoided(@cycle_mean_error(), @last_cycle_error())
 }
 
-fn Record.errors(self) -> List<Errors> { @trials.filter_map(trial => trial.errors) }
-
-fn Record.cycle_errors(self) -> List<CycleErrors> {
-  @trials.filter_map(trial => trial.cycle_errors)
+fn Record.wins_against(self, rival: Rival) -> Int {
+  @trials.count(trial => {
+    trial.score(rival) is some(score) and saved(score.forecast, score.rival, trial.margin) > 0.0
+  })
 }
 
-fn Record.per_reading(self, error: fn(Errors) -> F64) -> F64? {
-  all = @errors()
-  mean_of(all.sum(error), all.sum(errors => errors.readings))
+fn Record.losses_against(self, rival: Rival) -> Int {
+  @trials.count(trial => {
+    trial.score(rival) is some(score) and saved(score.forecast, score.rival, trial.margin) < 0.0
+  })
 }
 
-fn Record.per_cycle_reading(self, error: fn(CycleErrors) -> F64) -> F64? {
-  all = @cycle_errors()
-  mean_of(all.sum(error), all.sum(errors => errors.readings))
+fn Record.scores(self, rival: Rival) -> List<Score> {
+  @trials.filter_map(trial => trial.score(rival))
 }
 
-fn mean_of(total: F64, readings: Int) -> F64? {
+fn per_reading(scores: [Score], error: fn(Score) -> F64) -> F64? {
+  total = scores.sum(error)
+  readings = scores.sum(score => score.readings)
   if readings == 0 { none } else { total / F64(readings) }
 }
 
@@ -159,15 +186,21 @@ fn share_avoided(ours: F64?, theirs: F64?) -> F64? {
   1.0 - (try ours) / baseline
 }
 
-spec fn Record.judged(self) -> [Errors] { @trials.filter_map(trial => trial.errors) }
-
-spec fn Record.cycle_judged(self) -> [CycleErrors] {
-  @trials.filter_map(trial => trial.cycle_errors)
+spec fn Record.shown_scores(self, rival: Rival) -> [Score] {
+  @trials.filter_map(trial => shown_score(trial, rival))
 }
 
-spec fn is_win(lead: F64, margin: F64) -> Bool { lead > 0.0 and not lead <= margin }
+spec fn is_win(trial: Trial, rival: Rival) -> Bool {
+  score = shown_score(trial, rival) else return false
+  lead = score.rival - score.forecast
+  lead > 0.0 and not lead <= trial.margin
+}
 
-spec fn is_loss(lead: F64, margin: F64) -> Bool { lead < 0.0 and not lead.abs() <= margin }
+spec fn is_loss(trial: Trial, rival: Rival) -> Bool {
+  score = shown_score(trial, rival) else return false
+  lead = score.rival - score.forecast
+  lead < 0.0 and not lead.abs() <= trial.margin
+}
 
 spec fn is_mean(mean: F64?, total: F64, readings: Int) -> Bool {
   if readings == 0 { return mean is none }

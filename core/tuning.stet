@@ -1,10 +1,10 @@
 // Chooses settings by how they would have done at earlier points.
 
-import ./accuracy { Errors }
 import ./blend { Level }
 import ./grounds { needs }
 import ./history { History, Weight }
 import ./predict { Distance, Settings }
+import ./rivals { Score }
 import ./rounding
 import ./search { Count, LeadUp, readings_needed }
 
@@ -147,13 +147,13 @@ pub data Gain { saved: F64, margin: F64 }
 
 // A draw saves exactly nothing. So one huge reading, beside which every choice draws, doesn't blur
 // what the other backtests found.
-fn Gain.new(errors: Errors, margin: F64) -> Gain {
-  spec lead = errors.last_value - errors.forecast
+fn Gain.new(score: Score, margin: F64) -> Gain {
+  spec lead = score.rival - score.forecast
 
   claim if lead.abs() <= margin { result.saved == 0.0 and result.margin == 0.0 }
   claim if lead.abs() > margin >= 0.0 { result.saved == lead and result.margin == margin }
 
-  saved = rounding.saved(errors.forecast, errors.last_value, margin)
+  saved = rounding.saved(score.forecast, score.rival, margin)
   Gain { saved, margin: if saved == 0.0 { 0.0 } else { margin } }
 }
 
@@ -169,9 +169,9 @@ pub fn last_round(history: History, plan: Plan) -> Round {
 
   // The held-back readings only judge the forecasts, and play no part in making them.
   claim result.gains.size == made.size and every choice, gain in result.gains {
-    if accuracy.of(made[choice], history.series, cut) is some(errors) {
+    if rivals.score(made[choice], history.series, cut, 1) is some(score) {
       gain is some(found)
-        and identical(found, Gain(errors, rounding.margin_of(made[choice], history.series, cut)))
+        and identical(found, Gain(score, rounding.margin_of(made[choice], history.series, cut)))
     } else {
       gain is none
     }
@@ -179,8 +179,8 @@ pub fn last_round(history: History, plan: Plan) -> Round {
 
   at = history.series.size - plan.horizon
   gains = predict.outcomes(history.before(at), plan.horizon, plan.choices).map(outcome => {
-    accuracy.of(outcome, history.series, at)
-      .map(errors => Gain(errors, rounding.margin_of(outcome, history.series, at)))
+    rivals.score(outcome, history.series, at, rivals.last_value_cycle)
+      .map(score => Gain(score, rounding.margin_of(outcome, history.series, at)))
   })
 
   Round { gains }

@@ -1,6 +1,8 @@
 // Compares the chosen settings and the record with plain_backtests.stet.
 
-import analogs { Channel, Count, LeadUp, Level, Options, Record, Report, Settings, Weight }
+import analogs {
+  Channel, Count, CycleErrors, Errors, LeadUp, Level, Options, Record, Report, Settings, Weight,
+}
 import random
 import ./plain_backtests
 
@@ -23,56 +25,64 @@ fn some_of<T: Copy>(edit rng: random.Rng, items: [T]) -> List<T> {
   List.filled_by(rng.between(1, 3), _ => items[rng.below(items.size)])
 }
 
-// The figures follow from the trials' errors, as README.md describes them.
-fn check_figures(record: Record) {
-  errors = record.trials.filter_map(trial => trial.errors)
-  expect record.answered() == errors.size
-  expect record.declined() == record.trials.count(trial => trial.outcome is :declined(_))
-  expect record.wins() == record.trials.count(
-    trial => trial.errors is some(both) and both.last_value - both.forecast > trial.margin
-  )
-  expect record.losses() == record.trials.count(
-    trial => trial.errors is some(both) and both.forecast - both.last_value > trial.margin
-  )
+// One answered trial against either rival.
+data Contest { readings: Int, ours: F64, theirs: F64, margin: F64 }
 
-  count = F64(errors.sum(both => both.readings))
-  ours = errors.sum(both => both.forecast)
-  theirs = errors.sum(both => both.last_value)
-  expect record.mean_error() == if count == 0.0 { none } else { ours / count }
-  expect record.last_value_error() == if count == 0.0 { none } else { theirs / count }
-  match record.skill() {
+// What a record says of one rival.
+data Figures { wins: Int, losses: Int, our_mean: F64?, their_mean: F64?, skill: F64? }
+
+// The figures follow from the trials' errors, as README.md describes them.
+fn check_figures(contests: [Contest], figures: Figures) {
+  expect figures.wins == contests.count(it => it.theirs - it.ours > it.margin)
+  expect figures.losses == contests.count(it => it.ours - it.theirs > it.margin)
+
+  count = F64(contests.sum(it => it.readings))
+  ours = contests.sum(it => it.ours)
+  theirs = contests.sum(it => it.theirs)
+  expect figures.our_mean == if count == 0.0 { none } else { ours / count }
+  expect figures.their_mean == if count == 0.0 { none } else { theirs / count }
+  match figures.skill {
     some(skill) => expect skill.is_near((theirs - ours) / theirs, 1e-9)
     none => expect theirs == 0.0
   }
 }
 
-// So do the figures against the second rival.
-fn check_cycle_figures(record: Record) {
-  errors = record.trials.filter_map(trial => trial.cycle_errors)
-  expect record.answered() == errors.size
-  expect record.cycle_wins() == record.trials.count(
-    trial => trial.cycle_errors is some(both) and both.last_cycle - both.forecast > trial.margin
-  )
-  expect record.cycle_losses() == record.trials.count(
-    trial => trial.cycle_errors is some(both) and both.forecast - both.last_cycle > trial.margin
-  )
+fn check_record(record: Record) {
+  var against_value = List<Contest>(), against_cycle = List<Contest>()
+  for trial in record.trials {
+    margin = trial.margin
+    if trial.errors is some(Errors { readings, forecast, last_value }) {
+      against_value.push(Contest { readings, ours: forecast, theirs: last_value, margin })
+    }
 
-  count = F64(errors.sum(both => both.readings))
-  ours = errors.sum(both => both.forecast)
-  theirs = errors.sum(both => both.last_cycle)
-  expect record.cycle_mean_error() == if count == 0.0 { none } else { ours / count }
-  expect record.last_cycle_error() == if count == 0.0 { none } else { theirs / count }
-  match record.cycle_skill() {
-    some(skill) => expect skill.is_near((theirs - ours) / theirs, 1e-9)
-    none => expect theirs == 0.0
+    if trial.cycle_errors is some(CycleErrors { readings, forecast, last_cycle }) {
+      against_cycle.push(Contest { readings, ours: forecast, theirs: last_cycle, margin })
+    }
   }
+
+  expect record.answered() == against_value.size and record.answered() == against_cycle.size
+  expect record.declined() == record.trials.count(trial => trial.outcome is :declined(_))
+  check_figures(against_value, Figures {
+    wins: record.wins(),
+    losses: record.losses(),
+    our_mean: record.mean_error(),
+    their_mean: record.last_value_error(),
+    skill: record.skill(),
+  })
+
+  check_figures(against_cycle, Figures {
+    wins: record.cycle_wins(),
+    losses: record.cycle_losses(),
+    our_mean: record.cycle_mean_error(),
+    their_mean: record.last_cycle_error(),
+    skill: record.cycle_skill(),
+  })
 }
 
 fn checked_report(series: [F64], horizon: Int, context: [Channel], options: Options) -> Report {
   report = analogs.forecast(series, horizon, context, options)
   expect report == plain_backtests.report(series, horizon, context, options)
-  check_figures(report.record)
-  check_cycle_figures(report.record)
+  check_record(report.record)
   report
 }
 
