@@ -14,16 +14,17 @@ import ./core/promises
 import ./core/record
 import ./core/search
 import ./core/tuning { Plan }
+import ./core/settings
 
 // What a caller supplies.
 pub type Channel = history.Channel
-pub type Count = search.Count
-pub type Distance = predict.Distance
-pub type LeadUp = search.LeadUp
-pub type Level = blend.Level
-pub type Options = tuning.Options
-pub type Settings = predict.Settings
-pub type Weight = history.Weight
+pub type Count = settings.Count
+pub type Distance = settings.Distance
+pub type LeadUp = settings.LeadUp
+pub type Level = settings.Level
+pub type Options = settings.Options
+pub type Settings = settings.Settings
+pub type Weight = settings.Weight
 
 // What comes back.
 pub type CycleErrors = record.CycleErrors

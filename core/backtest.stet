@@ -5,9 +5,10 @@
 
 import ./fairness { is_fair_trial }
 import ./history { History }
-import ./predict { Outcome, Settings }
+import ./predict { Outcome }
 import ./record { Record, Trial }
 import ./tuning { Plan, Round, are_rounds }
+import ./settings { Settings }
 
 pub data Report { outcome: Outcome, settings: Settings, record: Record }
 

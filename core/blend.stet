@@ -4,12 +4,10 @@ import ./gaps { Views }
 import ./history { is_present }
 import ./promises { is_blended, is_blended_at, is_range, weighted_sum }
 import ./selection { Candidate }
+import ./settings { Level }
 
 // Added to each distance before it's inverted, so that an exact match doesn't silence the others.
 const softening = 0.05
-
-// What an episode's lead-up is moved to share with the recent one.
-pub type Level = mean | last_reading
 
 // A stretch of the past that a forecast relies on. Its lead-up is `series[start..continues_at]`,
 // and what followed is `series[continues_at..end]`.
@@ -129,13 +127,13 @@ fn gap_in_level(earlier: [F64], recent: [F64], level: Level) -> (F64, F64) {
   differences = List
     .filled_by(recent.size, at => exact_difference(recent[at], earlier[at]))
     .filter(((rounded, _)) => is_present(rounded))
-  gap = level.of(differences.map(((rounded, _)) => rounded))
-  (gap, level.of(differences.map(((rounded, left_out)) => rounded - gap + left_out)))
+  gap = difference_by(level, differences.map(((rounded, _)) => rounded))
+  (gap, difference_by(level, differences.map(((rounded, left_out)) => rounded - gap + left_out)))
 }
 
-fn Level.of(self, differences: [F64]) -> F64 {
+fn difference_by(level: Level, differences: [F64]) -> F64 {
   last = differences.last() else panic("the lead-ups share no reading")
-  match self {
+  match level {
     // A plain sum would round, even if all of the differences were the same.
     :mean => last + differences.sum(difference => difference - last) / F64(differences.size)
     :last_reading => last

@@ -2,10 +2,10 @@
 
 import ./grounds
 import ./history { History }
-import ./predict { Outcome, Settings }
+import ./predict { Outcome }
 import ./record { Trial }
 import ./rivals { Rival, Score }
-import ./search { Count }
+import ./settings { Count, Settings }
 
 // Both of a trial's comparisons are fair, and a forecast always has a last value to compete with.
 pub spec fn is_fair_trial(trial: Trial, series: [F64], cycle: Count) -> Bool {

@@ -4,10 +4,10 @@ import ./blend { Episode }
 import ./formula
 import ./history { Channel, History }
 import ./lines
-import ./predict { Outcome, Settings }
+import ./predict { Outcome }
 import ./rounding
-import ./search { Count }
 import ./selection { Candidate }
+import ./settings { Count, Settings }
 
 // Continuations come from the series as it was observed. All else is judged with short gaps
 // bridged.

@@ -1,9 +1,9 @@
 // The readings that are known at one moment. A NaN stands for a reading that's missing.
 
+import ./settings { Weight }
+
 // Beyond this, a sum of differences between readings could overflow.
 const largest_reading = 1e290
-
-pub type Weight = F64 where it.is_finite() and it >= 0.0
 
 // Something that was measured alongside the series, such as the temperature. It has one value for
 // each reading of the series, and `weight` says how much it counts beside the other channels.

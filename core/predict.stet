@@ -1,31 +1,13 @@
 // One forecast, from one history and one choice of settings.
 
-import ./blend { Episode, Forecast, Level }
+import ./blend { Episode, Forecast }
 import ./formula
 import ./gaps { Views }
 import ./grounds
-import ./history { History, Weight }
+import ./history { History }
 import ./promises
-import ./search { Count, LeadUp, Refusal, Search }
-
-pub type Distance = F64 where it.is_finite() and it >= 0.0
-
-pub const default_max_distance = 0.5
-
-pub data Settings {
-  // How many of the latest readings are compared with the past.
-  lead_up: LeadUp,
-  max_episodes: Count = 5,
-  level: Level = :mean,
-  // How much the context counts beside the series' own shape.
-  context_weight: Weight = 1.0,
-  max_distance: Distance = default_max_distance,
-  // An episode has to continue a whole number of cycles before the forecast point. It's a count of
-  // readings, such as 168 for a week of hours.
-  cycle: Count = 1,
-  // For matching, a run of up to this many missing readings is bridged with a straight line.
-  max_gap: Size = 0,
-}
+import ./search { Refusal, Search }
+import ./settings { Count, Settings }
 
 pub type Outcome = forecast(Forecast) | declined(Refusal)
 

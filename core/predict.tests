@@ -1,5 +1,6 @@
 import random
 import ./history { Channel }
+import ./settings { Level }
 
 test "shared work gives each choice the outcome that it would get alone" (seed: u64) {
   var rng = random.new(seed)

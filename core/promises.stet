@@ -2,7 +2,8 @@
 // shown.
 
 import ./blend { Episode, Forecast }
-import ./predict { Outcome, Settings }
+import ./predict { Outcome }
+import ./settings { Settings }
 
 pub spec fn are_kept(outcome: Outcome, series: [F64], horizon: Int, settings: Settings) -> Bool {
   :forecast(forecast) = outcome else return true

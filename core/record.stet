@@ -1,10 +1,10 @@
 // How the forecaster has done against simply repeating the last value, and the last cycle.
 
 import ./fairness { shown_score }
-import ./predict { Outcome, Settings }
+import ./predict { Outcome }
 import ./rivals { Rival, Score }
 import ./rounding { saved }
-import ./search { Count }
+import ./settings { Count, Settings }
 
 // The absolute errors of the forecast and of repeating the last value, each added up over the same
 // observed readings.

@@ -4,7 +4,7 @@
 import ./fairness { is_fair, repeated }
 import ./history { is_present }
 import ./predict { Outcome }
-import ./search { Count }
+import ./settings { Count }
 
 pub type Rival = last_value | last_cycle
 

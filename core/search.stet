@@ -4,15 +4,11 @@ import ./distance
 import ./formula
 import ./gaps { Views }
 import ./grounds { has_no_gap, has_recent_gaps, is_episode, needs }
-import ./history { Channel, Weight, is_present }
+import ./history { Channel, is_present }
 import ./rounding
 import ./scale { is_mostly_present }
 import ./selection { Candidate }
-
-pub type Count = Size where it >= 1
-
-// It takes two readings to make a shape.
-pub type LeadUp = Size where it >= 2
+import ./settings { Count, LeadUp, Weight }
 
 // Why there's no forecast. In `recent_gaps`, the channel is none for the series itself.
 pub type Refusal =

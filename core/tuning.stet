@@ -1,32 +1,15 @@
 // Chooses settings by how they would have done at earlier points.
 
-import ./blend { Level }
 import ./grounds { needs }
-import ./history { History, Weight }
-import ./predict { Distance, Settings }
+import ./history { History }
+import ./predict
 import ./rivals { Score }
 import ./rounding
-import ./search { Count, LeadUp, readings_needed }
+import ./search { readings_needed }
+import ./settings { Count, LeadUp, Options, Settings, Weight, is_default_lead_up }
 
 // A short horizon still needs lead-ups that are long enough to have a recognizable shape.
 const shortest_base = 8
-
-// The backtests try every combination of the five lists. To fix a setting, give just one value.
-pub data Options {
-  // If this is empty, they're ½, 1, 2 and 4 times the horizon, or 4, 8, 16 and 32 if that's longer.
-  lead_ups: List<LeadUp> = [],
-  max_episodes: List<Count> = [5, 3, 10],
-  levels: List<Level> = [:mean, :last_reading],
-  context_weights: List<Weight> = [1.0, 0.1, 0.0],
-  // An episode that's farther than this is never used.
-  max_distance: Distance = predict.default_max_distance,
-  // How many earlier forecast points to try. They're one horizon apart.
-  backtests: Count = 30,
-  // Each is a count of readings, such as 168 for a week of hours.
-  cycles: List<Count> = [1],
-  // The longest run of missing readings to bridge with a straight line. It's never tuned.
-  max_gap: Size = 0,
-} where max_episodes.size > 0 and levels.size > 0 and context_weights.size > 0 and cycles.size > 0
 
 // All that's decided before any reading is looked at.
 pub data Plan { horizon: Count, backtests: Count, choices: List<Settings>, rival_cycle: Count }
@@ -108,30 +91,9 @@ fn choices_with(
   })
 }
 
-// Whether these settings are one of the combinations that the options ask for.
-pub spec fn Options.offer(self, settings: Settings, horizon: Int, has_context: Bool) -> Bool {
-  Settings { lead_up, max_episodes, level, context_weight, max_distance, cycle, max_gap } = settings
-  (if @lead_ups.is_empty() { is_default(lead_up, horizon) } else { @lead_ups.has(lead_up) })
-    and @cycles.has(cycle)
-    and @max_episodes.has(max_episodes)
-    and @levels.has(level)
-    and (if has_context { @context_weights.has(context_weight) } else { context_weight == 0.0 })
-    and max_distance == @max_distance
-    and max_gap == @max_gap
-}
-
-pub spec fn Options.has_longest_cycle(self, cycle: Count) -> Bool {
-  @cycles.has(cycle) and every other in @cycles { other <= cycle }
-}
-
-spec fn is_default(lead_up: Int, horizon: Int) -> Bool {
-  base = max(horizon, 8)
-  lead_up == base / 2 or lead_up == base or lead_up == 2 * base or lead_up == 4 * base
-}
-
 // Any that are longer than a list can be are left out.
 fn default_lead_ups(horizon: Count) -> List<LeadUp> {
-  claim every lead_up: LeadUp { result.has(lead_up) == is_default(lead_up, horizon) }
+  claim every lead_up: LeadUp { result.has(lead_up) == is_default_lead_up(lead_up, horizon) }
 
   base = max(horizon, shortest_base)
   [base / 2, base, 2 * base, 4 * base].filter_map(length => LeadUp.of(length))
