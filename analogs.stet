@@ -9,11 +9,11 @@ import ./core/blend
 import ./core/fairness
 import ./core/grounds
 import ./core/history { History }
+import ./core/plan { Plan }
 import ./core/predict
 import ./core/promises
 import ./core/record
 import ./core/search
-import ./core/tuning { Plan }
 import ./core/settings
 
 // What a caller supplies.

@@ -3,7 +3,7 @@
 import ./analogs { Channel, Count, Options }
 import ./core/backtest
 import ./core/history { History }
-import ./core/tuning { Plan }
+import ./core/plan { Plan }
 
 // Cut the series and every channel off at a trial's forecast point, and ask for a forecast. It has
 // just the settings and the outcome that the trial shows, so no later reading played a part in

@@ -5,9 +5,11 @@
 
 import ./fairness { is_fair_trial }
 import ./history { History }
+import ./plan { Plan }
 import ./predict { Outcome }
 import ./record { Record, Trial }
-import ./tuning { Plan, Round, are_rounds }
+import ./winner
+import ./rounds { Round, are_rounds, last_round, run_rounds }
 import ./settings { Settings }
 
 pub data Report { outcome: Outcome, settings: Settings, record: Record }
@@ -24,8 +26,8 @@ pub fn report(history: History, plan: Plan) -> Report {
   }
 
   // The oldest trial needs as many rounds before it as today's forecast does.
-  rounds = tuning.rounds(history, plan, 2 * plan.backtests)
-  settings = tuning.best(plan, history.series.size, rounds.first_items(plan.backtests))
+  rounds = run_rounds(history, plan, 2 * plan.backtests)
+  settings = winner.of(plan, history.series.size, rounds.first_items(plan.backtests))
   trial_count = plan.points_in(history.series.size, plan.backtests)
   trials = List.filled_by(trial_count, index => trial(history, plan, rounds, index + 1))
   Report {
@@ -46,7 +48,7 @@ fn trial(history: History, plan: Plan, rounds: [Round], back: Int) -> Trial {
 
   at = history.series.size - back * plan.horizon
   proof older_rounds_are_shared(history, plan, rounds, back, at)
-  settings = tuning.best(plan, at, rounds[back..].first_items(plan.backtests))
+  settings = winner.of(plan, at, rounds[back..].first_items(plan.backtests))
   outcome = predict.outcome(history.before(at), plan.horizon, settings)
   proof fairness.every_forecast_has_a_last_value(
     outcome,
@@ -59,11 +61,11 @@ fn trial(history: History, plan: Plan, rounds: [Round], back: Int) -> Trial {
 
 // These are the settings and the outcome that follow from this history alone.
 pub spec fn says_now(history: History, plan: Plan, settings: Settings, outcome: Outcome) -> Bool {
-  tuning.suits(settings, plan, history.series.size)
+  winner.suits(settings, plan, history.series.size)
     and identical(outcome, predict.outcome(history, plan.horizon, settings))
     and any rounds: [Round] {
       are_rounds(rounds, history, plan, plan.backtests)
-        and identical(settings, tuning.best(plan, history.series.size, rounds))
+        and identical(settings, winner.of(plan, history.series.size, rounds))
     }
 }
 
@@ -105,7 +107,7 @@ proof fn older_rounds_are_shared(whole: History, plan: Plan, rounds: [Round], ba
   prove every older in 0..rounds.size - back {
     end = at - older * plan.horizon
     0 <= end <= at
-      and identical(rounds[back + older], tuning.last_round(whole.before(at).before(end), plan))
+      and identical(rounds[back + older], last_round(whole.before(at).before(end), plan))
   } by {
     history.cutting_twice(whole, at, at - older * plan.horizon)
   }
