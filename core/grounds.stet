@@ -5,9 +5,9 @@ import ./formula
 import ./history { Channel, History }
 import ./lines
 import ./predict { Outcome }
-import ./rounding
 import ./selection { Candidate }
 import ./settings { Count, Settings }
+import ./ties { farthest_tie }
 
 // Continuations come from the series as it was observed. All else is judged with short gaps
 // bridged.
@@ -93,9 +93,7 @@ pub spec fn are_rightful(
     and selection.are_in_order(picks)
     and (every pick in picks {
       is_episode(history.series, lead_up, horizon, cycle, pick.start)
-        and pick.distance
-          <= distance(history, settings, pick.start)
-          <= rounding.reach(pick.distance)
+        and pick.distance <= distance(history, settings, pick.start) <= farthest_tie(pick.distance)
     })
     and every other: Candidate {
       if is_episode(history.series, lead_up, horizon, cycle, other.start)

@@ -34,12 +34,13 @@ pub fn outcome(history: History, horizon: Count, settings: Settings) -> Outcome 
 
 // Returns the `outcome` of each choice, and shares the work among neighbors that are alike.
 pub fn outcomes(history: History, horizon: Count, choices: [Settings]) -> List<Outcome> {
-  claim are_sound(result, history, horizon, choices)
+  claim keep_the_rules(result, history, horizon, choices)
 
   var all = List<Outcome>()
   groups = choices.chunks_by(settings => (settings.lead_up, settings.cycle, settings.max_gap))
   for done, group in groups {
-    invariant all.size <= choices.size and are_sound(all, history, horizon, choices[..all.size])
+    invariant all.size <= choices.size
+      and keep_the_rules(all, history, horizon, choices[..all.size])
     invariant identical(
       groups[done..],
       choices[all.size..].chunks_by(
@@ -61,7 +62,7 @@ fn outcomes_of_one_search(history: History, horizon: Count, group: [Settings]) -
       and settings.max_gap == group[0].max_gap
   }
 
-  claim are_sound(result, history, horizon, group)
+  claim keep_the_rules(result, history, horizon, group)
 
   views = Views.new(history, group[0].max_gap)
   found = Search.new(views, horizon, group[0].lead_up, group[0].cycle) catch refusal {
@@ -71,7 +72,7 @@ fn outcomes_of_one_search(history: History, horizon: Count, group: [Settings]) -
   var all = List<Outcome>()
   parts = group.chunks_by(settings => (settings.context_weight, settings.max_distance))
   for done, alike in parts {
-    invariant all.size <= group.size and are_sound(all, history, horizon, group[..all.size])
+    invariant all.size <= group.size and keep_the_rules(all, history, horizon, group[..all.size])
     invariant identical(
       parts[done..],
       group[all.size..].chunks_by(settings => (settings.context_weight, settings.max_distance)),
@@ -101,7 +102,7 @@ fn outcomes_from(found: Search, views: Views, horizon: Count, alike: [Settings])
   proved require history.series.size >= grounds.needs(alike[0].lead_up, horizon, alike[0].cycle)
     and not grounds.has_recent_gaps(views.bridged().series, alike[0].lead_up)
 
-  claim are_sound(result, history, horizon, alike)
+  claim keep_the_rules(result, history, horizon, alike)
 
   widest = alike.max_by(settings => settings.max_episodes) else panic("a group has no choices")
   proof search.lists_every_episode(
@@ -144,7 +145,12 @@ fn outcomes_from(found: Search, views: Views, horizon: Count, alike: [Settings])
 }
 
 // Each outcome keeps the same rules as one that's made alone.
-pub spec fn are_sound(all: [Outcome], history: History, horizon: Int, choices: [Settings]) -> Bool {
+pub spec fn keep_the_rules(
+  all: [Outcome],
+  history: History,
+  horizon: Int,
+  choices: [Settings],
+) -> Bool {
   all.size == choices.size and every index, settings in choices {
     promises.are_kept(all[index], history.series, horizon, settings)
       and grounds.justify(all[index], history, horizon, settings)

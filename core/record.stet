@@ -1,9 +1,9 @@
 // How the forecaster has done against simply repeating the last value, and the last cycle.
 
+import ./draws { error_saved }
 import ./fairness { shown_score }
 import ./predict { Outcome }
 import ./rivals { Rival, Score }
-import ./rounding { saved }
 import ./settings { Count, Settings }
 
 // The absolute errors of the forecast and of repeating the last value, each added up over the same
@@ -42,7 +42,7 @@ pub fn judge(
     cycle_errors: rivals.score(outcome, series, at, cycle).map(score => {
       CycleErrors { readings: score.readings, forecast: score.forecast, last_cycle: score.rival }
     }),
-    margin: rounding.margin_of(outcome, series, at),
+    margin: draws.margin_of(outcome, series, at),
     outcome,
   }
 }
@@ -160,13 +160,13 @@ pub fn Record.cycle_skill(self) -> F64? {
 
 fn Record.wins_against(self, rival: Rival) -> Int {
   @trials.count(trial => {
-    trial.score(rival) is some(score) and saved(score.forecast, score.rival, trial.margin) > 0.0
+    trial.score(rival) is some(score) and error_saved(score, draw_within: trial.margin) > 0.0
   })
 }
 
 fn Record.losses_against(self, rival: Rival) -> Int {
   @trials.count(trial => {
-    trial.score(rival) is some(score) and saved(score.forecast, score.rival, trial.margin) < 0.0
+    trial.score(rival) is some(score) and error_saved(score, draw_within: trial.margin) < 0.0
   })
 }
 

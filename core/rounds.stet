@@ -1,10 +1,10 @@
 // Backtests every choice of settings at earlier forecast points.
 
+import ./draws { error_saved }
 import ./history { History }
 import ./plan { Plan }
 import ./predict
 import ./rivals { Score }
-import ./rounding
 
 // How much less error a choice made than repeating the last value did, give or take `margin`.
 pub data Gain { saved: F64, margin: F64 }
@@ -17,7 +17,7 @@ fn Gain.new(score: Score, margin: F64) -> Gain {
   claim if lead.abs() <= margin { result.saved == 0.0 and result.margin == 0.0 }
   claim if lead.abs() > margin >= 0.0 { result.saved == lead and result.margin == margin }
 
-  saved = rounding.saved(score.forecast, score.rival, margin)
+  saved = error_saved(score, draw_within: margin)
   Gain { saved, margin: if saved == 0.0 { 0.0 } else { margin } }
 }
 
@@ -35,7 +35,7 @@ pub fn last_round(history: History, plan: Plan) -> Round {
   claim result.gains.size == made.size and every choice, gain in result.gains {
     if rivals.score(made[choice], history.series, cut, 1) is some(score) {
       gain is some(found)
-        and identical(found, Gain(score, rounding.margin_of(made[choice], history.series, cut)))
+        and identical(found, Gain(score, draws.margin_of(made[choice], history.series, cut)))
     } else {
       gain is none
     }
@@ -44,7 +44,7 @@ pub fn last_round(history: History, plan: Plan) -> Round {
   at = history.series.size - plan.horizon
   gains = predict.outcomes(history.before(at), plan.horizon, plan.choices).map(outcome => {
     rivals.score(outcome, history.series, at, rivals.last_value_cycle)
-      .map(score => Gain(score, rounding.margin_of(outcome, history.series, at)))
+      .map(score => Gain(score, draws.margin_of(outcome, history.series, at)))
   })
 
   Round { gains }

@@ -12,7 +12,7 @@ test "a round's shared work gives each choice the gain that it would get alone" 
   gains = last_round(history, plan).gains
   for choice, settings in plan.choices {
     outcome = predict.outcome(history.before(58), 2, settings)
-    margin = rounding.margin_of(outcome, series, 58)
+    margin = draws.margin_of(outcome, series, 58)
     expect gains[choice] == rivals.score(outcome, series, 58, 1).map(score => Gain(score, margin))
   }
 }

@@ -3,7 +3,10 @@
 
 import sorted
 import ./history { is_present }
-import ./rounding { reach }
+
+// A channel is off while it's within a tenth of its swing from its median. Whole numbers often lie
+// at just a tenth, so the extra 1e-9 keeps rounding in other units from switching them on.
+const largest_off_share = 0.1 + 1e-9
 
 // Returns the spread of the last `lead_up` readings, or the median spread of such stretches if
 // that's larger. A dramatic lead-up is then judged by its own size, and a quiet one isn't asked to
@@ -35,13 +38,14 @@ pub fn of_channel(bridged: [F64]) -> F64 {
   1.4826 * (median(edit deviations) else 0.0)  // The ratio of the two in a normal distribution.
 }
 
-// Returns a channel's swing, if it's resting. It has `count` deviations, and these are the ones
-// above 0. They may be reordered.
+// A channel's swing is its largest deviation, apart from the top 1%. This returns it if the channel
+// is resting, which means off at least half of the time. It has `count` deviations, and these are
+// the ones above 0. They may be reordered.
 fn resting_swing(edit deviations: [F64], count: Size) -> F64? {
   left = deviations.size - count.ceil_div(100)
   if left <= 0 { return none }
   swing = nth_smallest(edit deviations, left - 1)
-  times_on = deviations.count(deviation => deviation / swing > reach(0.1))
+  times_on = deviations.count(deviation => deviation / swing > largest_off_share)
   if 2 * times_on <= count { swing } else { none }
 }
 

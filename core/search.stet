@@ -5,10 +5,10 @@ import ./formula
 import ./gaps { Views }
 import ./grounds { has_no_gap, has_recent_gaps, is_episode, needs }
 import ./history { Channel, is_present }
-import ./rounding
 import ./scale { is_mostly_present }
 import ./selection { Candidate }
 import ./settings { Count, LeadUp, Weight }
+import ./ties { snap_to_limit }
 
 // Why there's no forecast. In `recent_gaps`, the channel is none for the series itself.
 pub type Refusal =
@@ -141,7 +141,7 @@ pub fn Search.nearest(
 pub fn Search.candidates(self, context_weight: Weight, max_distance: F64) -> List<Candidate> {
   @stretches.map(stretch => Candidate {
     start: stretch.start,
-    distance: rounding.drawn_in(stretch.distance(context_weight), max_distance),
+    distance: snap_to_limit(stretch.distance(context_weight), max_distance),
   })
 }
 

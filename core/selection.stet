@@ -1,6 +1,6 @@
 // Chooses which of the possible episodes to rely on.
 
-import ./rounding { reach }
+import ./ties { farthest_tie }
 
 // Taking one candidate from a large heap costs about as much as scanning this many.
 const pop_cost = 256
@@ -68,7 +68,8 @@ pub fn nearest_apart(
     nearest = pop_nearest(edit open) else break
     if is_overlapped[nearest.start] { continue }
 
-    tied = ties_with(nearest, min(reach(nearest.distance), max_distance), edit open, candidates)
+    tied =
+      ties_with(nearest, min(farthest_tie(nearest.distance), max_distance), edit open, candidates)
     kept = earliest_apart(tied, is_overlapped, length)
     picks = kept.reversed().map(pick => Candidate { ..pick, distance: nearest.distance })
 
@@ -77,7 +78,7 @@ pub fn nearest_apart(
     prove every pick in kept {
       candidates.has(pick)
         and not overlaps(pick.start, chosen, length)
-        and nearest.distance <= pick.distance <= reach(nearest.distance)
+        and nearest.distance <= pick.distance <= farthest_tie(nearest.distance)
     }
 
     prove every pick in picks {
@@ -89,7 +90,7 @@ pub fn nearest_apart(
     prove are_separate(picks, length) and are_in_order(picks)
     prove every candidate in candidates {
       if candidate.distance <= max_distance and not overlaps(candidate.start, chosen, length) {
-        if candidate.distance <= reach(nearest.distance) {
+        if candidate.distance <= farthest_tie(nearest.distance) {
           tied.has(candidate) and is_covered(candidate, picks, length)
         } else {
           open.items().has(candidate) and are_nearer(picks, candidate)
@@ -106,11 +107,11 @@ pub fn nearest_apart(
 }
 
 fn pop_nearest(edit open: Heap<Candidate>) -> Candidate? {
-  proved require is_sound(open.items())
+  proved require is_heap_by_distance(open.items())
 
   spec before = (old open).items()
 
-  claim is_sound(open.items()) and every other in open.items() { before.has(other) }
+  claim is_heap_by_distance(open.items()) and every other in open.items() { before.has(other) }
   claim if result is some(nearest) {
     open.size < before.size and nearest == before[0] and every other in before {
       nearest.distance <= other.distance and (other == nearest or open.items().has(other))
@@ -131,11 +132,12 @@ fn ties_with(
   all: [Candidate],
 ) -> List<Candidate> {
   proved require are_earliest_first(all) and all.has(nearest) and nearest.distance <= farthest
-  proved require is_sound(open.items()) and every other in open.items() { all.has(other) }
+  proved require is_heap_by_distance(open.items())
+    and every other in open.items() { all.has(other) }
 
   spec before = (old open).items()
 
-  claim is_sound(open.items()) and open.size <= before.size
+  claim is_heap_by_distance(open.items()) and open.size <= before.size
   claim every other in open.items() { before.has(other) }
   claim every other in before {
     if other.distance <= farthest { result.has(other) } else { open.items().has(other) }
@@ -204,7 +206,8 @@ pub spec fn are_earliest_first(candidates: [Candidate]) -> Bool {
 
 pub spec fn stands_for_one(pick: Candidate, candidates: [Candidate]) -> Bool {
   any candidate in candidates {
-    candidate.start == pick.start and pick.distance <= candidate.distance <= reach(pick.distance)
+    candidate.start == pick.start
+      and pick.distance <= candidate.distance <= farthest_tie(pick.distance)
   }
 }
 
@@ -220,7 +223,9 @@ pub spec fn are_separate(picks: [Candidate], length: Int) -> Bool {
 pub spec fn are_in_order(picks: [Candidate]) -> Bool {
   every i, a in picks {
     every j, b in picks {
-      i >= j or reach(a.distance) < b.distance or (a.distance == b.distance and a.start > b.start)
+      i >= j
+        or farthest_tie(a.distance) < b.distance
+        or (a.distance == b.distance and a.start > b.start)
     }
   }
 }
@@ -239,13 +244,13 @@ pub spec fn is_accounted_for(
 spec fn is_covered(candidate: Candidate, picks: [Candidate], length: Int) -> Bool {
   any pick in picks {
     -length < pick.start - candidate.start < length
-      and (reach(pick.distance) < candidate.distance
+      and (farthest_tie(pick.distance) < candidate.distance
         or (pick.distance <= candidate.distance and pick.start <= candidate.start))
   }
 }
 
 spec fn are_nearer(picks: [Candidate], candidate: Candidate) -> Bool {
-  every pick in picks { reach(pick.distance) < candidate.distance }
+  every pick in picks { farthest_tie(pick.distance) < candidate.distance }
 }
 
 spec fn overlaps(start: Int, picks: [Candidate], length: Int) -> Bool {
@@ -270,12 +275,12 @@ spec fn are_kept_from(
 }
 
 // They're in a heap's order, and have no NaN to upset it.
-spec fn is_sound(items: [Candidate]) -> Bool {
+spec fn is_heap_by_distance(items: [Candidate]) -> Bool {
   is_heap(items, is_nearer) and every item in items { not item.distance.is_nan() }
 }
 
 proof fn first_is_nearest(items: [Candidate], count: Size) {
-  require is_sound(items), count <= items.size
+  require is_heap_by_distance(items), count <= items.size
 
   claim every at in 0..count { items[0].distance <= items[at].distance }
 

@@ -8,7 +8,7 @@ test "a near copy of a chosen episode is passed over, and one that only touches 
   expect starts([0.4, 0.1, 0.0, 0.1, 0.3], 2) == [2, 4, 0]
 }
 
-test "ties go to the later episode, up to the limit" {
+test "tied episodes that don't overlap take the places latest first" {
   expect starts([0.0, 0.0, 0.0, 0.0], 1, limit: 2) == [3, 2]
 }
 

@@ -1,21 +1,12 @@
-// How far apart two figures have to be before the difference is more than rounding.
+// When a forecast draws with a rival, because rounding could explain the difference in their
+// errors.
 
 import ./history { is_present }
 import ./predict { Outcome }
-
-// Distances have no units, so one margin serves them all.
-const distance_margin = 1e-9
+import ./rivals { Score }
 
 // It's a share of the readings' size, and leaves room for several hundred roundings.
-const error_margin = 1e-13
-
-// The farthest distance that ties with this one.
-pub fn reach(distance: F64) -> F64 { distance + distance_margin }
-
-// A distance that only rounding put beyond the limit is at the limit.
-pub fn drawn_in(distance: F64, limit: F64) -> F64 {
-  if limit < distance <= reach(limit) { limit } else { distance }
-}
+const margin_per_step = 1e-13
 
 // The margin for total errors, in a trial of an outcome that was made just before reading `at`.
 pub fn margin_of(outcome: Outcome, series: [F64], at: Int) -> F64 {
@@ -33,12 +24,13 @@ pub fn margin_of(outcome: Outcome, series: [F64], at: Int) -> F64 {
     }
   }
 
-  error_margin * size * F64(horizon)
+  margin_per_step * size * F64(horizon)
 }
 
-// How much lower our error is than the rival's. It's exactly 0 for a draw.
-pub fn saved(ours: F64, theirs: F64, margin: F64) -> F64 {
-  if (theirs - ours).abs() <= margin { 0.0 } else { theirs - ours }
+// How much lower the forecast's error is than the rival's. It's exactly 0 for a draw.
+pub fn error_saved(score: Score, draw_within: F64) -> F64 {
+  lead = score.rival - score.forecast
+  if lead.abs() <= draw_within { 0.0 } else { lead }
 }
 
 // Signs and missing readings are ignored.
