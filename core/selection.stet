@@ -1,5 +1,7 @@
 // Chooses which of the possible episodes to rely on.
 
+part proofs/selection
+
 import ./ties { farthest_tie }
 
 // Taking one candidate from a large heap costs about as much as scanning this many.
@@ -38,31 +40,11 @@ pub fn nearest_apart(
   var open = Heap.of(close, is_nearer)
   var chosen = List<Candidate>()
   while chosen.size < places {
-    invariant are_separate(chosen, length) and are_in_order(chosen)
-    invariant every pick in chosen {
-      pick.distance <= max_distance and stands_for_one(pick, candidates)
-    }
-
-    invariant is_heap(open.items(), is_nearer)
-    invariant every other in open.items() {
-      other.distance <= max_distance and candidates.has(other)
-    }
-
+    invariant are_valid_picks(chosen, candidates, length, max_distance)
+    invariant is_heap_of_close(open.items(), candidates, max_distance)
     invariant is_overlapped.size == latest + length
-    invariant every start, is_marked in is_overlapped {
-      is_marked == overlaps(start, chosen, length)
-    }
-
-    invariant every candidate in candidates {
-      if candidate.distance <= max_distance {
-        if overlaps(candidate.start, chosen, length) {
-          is_covered(candidate, chosen, length)
-        } else {
-          open.items().has(candidate) and are_nearer(chosen, candidate)
-        }
-      }
-    }
-
+      and marks_overlaps(is_overlapped, chosen, length)
+    invariant are_covered_or_open(candidates, chosen, open.items(), length, max_distance)
     decreases open.size
 
     nearest = pop_nearest(edit open) else break
@@ -73,32 +55,9 @@ pub fn nearest_apart(
     kept = earliest_apart(tied, is_overlapped, length)
     picks = kept.reversed().map(pick => Candidate { ..pick, distance: nearest.distance })
 
-    // The picks cover every free candidate in this tie, and all the other free ones are farther.
-    prove every pick in kept { picks.has(Candidate { ..pick, distance: nearest.distance }) }
-    prove every pick in kept {
-      candidates.has(pick)
-        and not overlaps(pick.start, chosen, length)
-        and nearest.distance <= pick.distance <= farthest_tie(nearest.distance)
-    }
+    spec tie = Tie { nearest, tied, kept, picks }
+    proof settling_a_tie(tie, candidates, chosen, open.items(), is_overlapped, length, max_distance)
 
-    prove every pick in picks {
-      stands_for_one(pick, candidates)
-        and not overlaps(pick.start, chosen, length)
-        and are_nearer(chosen, pick)
-    }
-
-    prove are_separate(picks, length) and are_in_order(picks)
-    prove every candidate in candidates {
-      if candidate.distance <= max_distance and not overlaps(candidate.start, chosen, length) {
-        if candidate.distance <= farthest_tie(nearest.distance) {
-          tied.has(candidate) and is_covered(candidate, picks, length)
-        } else {
-          open.items().has(candidate) and are_nearer(picks, candidate)
-        }
-      }
-    }
-
-    proof joining(chosen, picks, length)
     mark(edit is_overlapped, picks, length)
     chosen.append(picks)
   }
@@ -277,35 +236,4 @@ spec fn are_kept_from(
 // They're in a heap's order, and have no NaN to upset it.
 spec fn is_heap_by_distance(items: [Candidate]) -> Bool {
   is_heap(items, is_nearer) and every item in items { not item.distance.is_nan() }
-}
-
-proof fn first_is_nearest(items: [Candidate], count: Size) {
-  require is_heap_by_distance(items), count <= items.size
-
-  claim every at in 0..count { items[0].distance <= items[at].distance }
-
-  if count > 0 { first_is_nearest(items, count - 1) }
-}
-
-// Farther picks can follow those already chosen, if they overlap none of them.
-proof fn joining(chosen: [Candidate], picks: [Candidate], length: Int) {
-  require are_separate(chosen, length), are_in_order(chosen)
-  require are_separate(picks, length), are_in_order(picks)
-  require every pick in picks {
-    not overlaps(pick.start, chosen, length) and are_nearer(chosen, pick)
-  }
-
-  spec both = chosen + picks
-
-  claim are_separate(both, length) and are_in_order(both)
-  claim every start: Int {
-    overlaps(start, both, length)
-      == (overlaps(start, chosen, length) or overlaps(start, picks, length))
-  }
-
-  claim every other: Candidate {
-    is_covered(other, both, length)
-        == (is_covered(other, chosen, length) or is_covered(other, picks, length))
-      and are_nearer(both, other) == (are_nearer(chosen, other) and are_nearer(picks, other))
-  }
 }
