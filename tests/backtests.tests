@@ -1,6 +1,7 @@
 import analogs { Channel, Options }
 import math { tau }
 import random
+import ./helpers { forecast_in }
 
 const day = 8
 
@@ -19,7 +20,7 @@ fn load(seed: u64, size: Int) -> List<F64> {
 
 test "a cycle is forecast at a level that it has never reached, and beats the last value" {
   report = analogs.forecast(load(1, 400), day)
-  :forecast(forecast) = report.outcome else panic("it declined")
+  forecast = forecast_in(report.outcome)
   for step, value in forecast.values {
     expect value.is_near(F64(400 + step) / 4.0 + cycle(400 + step), 2.5)
   }

@@ -1,7 +1,7 @@
 // Episodes from the same point in a cycle, and the record against repeating the last cycle.
 
 import analogs { Count, CycleErrors, Errors, LeadUp, Options, Outcome, Record, Settings }
-import random
+import ./helpers { forecast_in, places, weekly_load }
 
 // 10, 20, 10, 20, 10, 0, over and over.
 fn sixes(size: Int) -> List<F64> {
@@ -28,20 +28,19 @@ fn record_at_17(series: [F64], cycles: [Count]) -> Record {
   record
 }
 
-// The forecast's first value, and where each of its episodes continues.
-fn answer(outcome: Outcome) -> (F64, List<Int>) {
-  :forecast(forecast) = outcome else panic("it declined")
-  (forecast.values[0], forecast.episodes.map(episode => episode.continues_at))
+fn first_value_and_places(outcome: Outcome) -> (F64, List<Int>) {
+  forecast = forecast_in(outcome)
+  (forecast.values[0], places(forecast))
 }
 
 test "an episode that's out of step doesn't displace one that it overlaps" {
-  expect answer(next(sixes(17), cycle: 1)) == (20.0, [12])
-  expect answer(next(sixes(17), cycle: 6)) == (0.0, [11])
+  expect first_value_and_places(next(sixes(17), cycle: 1)) == (20.0, [12])
+  expect first_value_and_places(next(sixes(17), cycle: 6)) == (0.0, [11])
 }
 
 test "only episodes in step are blended" {
   outcome = next(sixes(17), cycle: 6, max_episodes: 5)
-  expect answer(outcome) == (0.0, [11, 5])
+  expect first_value_and_places(outcome) == (0.0, [11, 5])
   expect outcome is :forecast(found) and found.episodes.map(episode => episode.weight) == [0.5, 0.5]
 }
 
@@ -54,12 +53,12 @@ test "an episode that's out of step doesn't count as complete" {
   series[5] = F64.nan()
   series[11] = F64.nan()
   expect next(series, cycle: 6) == :declined(:no_complete_episode)
-  expect answer(next(series, cycle: 1)) == (20.0, [9])
+  expect first_value_and_places(next(series, cycle: 1)) == (20.0, [9])
 }
 
 test "the history has to reach back to an episode in step" {
   expect next(sixes(7), cycle: 6) == :declined(:too_little_history(8))
-  expect answer(next(sixes(8), cycle: 6)) == (10.0, [2])
+  expect first_value_and_places(next(sixes(8), cycle: 6)) == (10.0, [2])
 }
 
 test "too little history for the cycle is given before recent gaps" {
@@ -83,7 +82,7 @@ test "if no cycle fits the history, the one that needs least is reported" {
 test "a cycle that needs more history than there is can't win a tie" {
   report = analogs.forecast(sixes(8), 1, options: trying([7, 6], lead_up: 2, backtests: 6))
   expect report.settings.cycle == 6
-  expect answer(report.outcome) == (10.0, [2])
+  expect first_value_and_places(report.outcome) == (10.0, [2])
 }
 
 test "the backtests find the cycle that the series follows" {
@@ -91,7 +90,7 @@ test "the backtests find the cycle that the series follows" {
   record = report.record
   expect report.settings.cycle == 6
   expect record.trials.map(trial => trial.settings.cycle) == [6, 6, 6, 6, 6, 6]
-  expect answer(report.outcome).0 == 10.0
+  expect forecast_in(report.outcome).values[0] == 10.0
   expect record.wins() == 6
   expect record.mean_error() == 0.0 and record.last_value_error() == 10.0
 
@@ -152,27 +151,18 @@ test "with no cycles given, the second rival is the last value" {
   expect trial.cycle_errors == CycleErrors { readings: 3, forecast: 3.0, last_cycle: 29.0 }
 }
 
-// Eight weeks of noisy hourly load, up to a Friday midnight. Nobody works at the weekend.
-fn hourly_load() -> List<F64> {
-  var rng = random.new(1)
-  List.filled_by(8 * 168, hour => {
-    is_working = hour / 24 % 7 >= 2 and 8 <= hour % 24 < 18
-    500.0 + (if is_working { 200.0 } else { 0.0 }) + 10.0 * rng.normal()
-  })
-}
-
 test "on Friday night, only a weekly cycle knows that Saturday is quiet" {
   settings = Settings { lead_up: 24 }
-  expect analogs.forecast_with(hourly_load(), 24, settings) is :forecast(found)
+  expect analogs.forecast_with(weekly_load(8), 24, settings) is :forecast(found)
     and found.values[12] > 600.0
-  expect analogs.forecast_with(hourly_load(), 24, Settings { ..settings, cycle: 168 })
+  expect analogs.forecast_with(weekly_load(8), 24, Settings { ..settings, cycle: 168 })
       is :forecast(found)
     and found.values.all(value => value < 550.0)
 }
 
 test "on weekly load, the week wins the backtests, and does better than copying last week" {
   report =
-    analogs.forecast(hourly_load(), 24, options: Options { backtests: 14, cycles: [1, 24, 168] })
+    analogs.forecast(weekly_load(8), 24, options: Options { backtests: 14, cycles: [1, 24, 168] })
   expect report.settings.cycle == 168 and report.record.cycle == 168
   expect report.record.cycle_skill() is some(skill) and skill > 0.0
 }

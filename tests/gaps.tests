@@ -1,23 +1,16 @@
 // Short gaps that are bridged with a straight line.
 
 import analogs { Channel, Episode, Errors, Options, Outcome, Report, Settings }
-import random
+import ./helpers { forecast_in, parse_series, weekly_load }
 
 const fixed = Settings { lead_up: 4, max_episodes: 1 }
 
-// Reads numbers that are separated by spaces, with _ for a missing reading.
-fn readings(text: Str) -> List<F64> {
-  text.words()
-    .map(word => if word == "_" { F64.nan() } else { word.to_float() else panic("not a number") })
-}
-
 fn up_to(max_gap: Size, series: Str, context: [Channel] = []) -> Outcome {
-  analogs.forecast_with(readings(series), 1, Settings { ..fixed, max_gap }, context)
+  analogs.forecast_with(parse_series(series), 1, Settings { ..fixed, max_gap }, context)
 }
 
-// The forecast's one value, and its one episode.
-fn answer(outcome: Outcome) -> (F64, Episode) {
-  :forecast(forecast) = outcome else panic("it declined")
+fn value_and_episode(outcome: Outcome) -> (F64, Episode) {
+  forecast = forecast_in(outcome)
   (forecast.values[0], forecast.episodes[0])
 }
 
@@ -38,14 +31,14 @@ fn exact_match(start: Int = 0) -> (F64, Episode) {
 
 test "a bridged lead-up can match, but by default nothing is bridged" {
   series = "0 _ 6 9 5 20 23 26 29"
-  expect analogs.forecast_with(readings(series), 1, fixed) == :declined(:no_complete_episode)
-  expect answer(up_to(1, series)) == exact_match()
+  expect analogs.forecast_with(parse_series(series), 1, fixed) == :declined(:no_complete_episode)
+  expect value_and_episode(up_to(1, series)) == exact_match()
 }
 
 test "a longer gap stays missing" {
   series = "0 _ _ 9 5 20 23 26 29"
   expect up_to(1, series) == :declined(:no_complete_episode)
-  expect answer(up_to(2, series)) == exact_match()
+  expect value_and_episode(up_to(2, series)) == exact_match()
 }
 
 test "a gap at either end stays missing" {
@@ -56,13 +49,13 @@ test "a gap at either end stays missing" {
 test "bridged values count toward the recent lead-up" {
   series = "0 3 6 9 5 20 _ _ 29"
   expect up_to(1, series) == :declined(:recent_gaps(none))
-  expect answer(up_to(2, series)) == exact_match()
+  expect value_and_episode(up_to(2, series)) == exact_match()
 }
 
 test "bridged values count in the distance and the shift" {
   series = "0 4 6 9 5 20 _ 26 29"
-  expect answer(analogs.forecast_with(readings(series), 1, fixed)) == exact_match()
-  (value, episode) = answer(up_to(1, series))
+  expect value_and_episode(analogs.forecast_with(parse_series(series), 1, fixed)) == exact_match()
+  (value, episode) = value_and_episode(up_to(1, series))
   expect (value, episode.shift, episode.distance.round_to(4)) == (24.75, 19.75, 0.1291)
 }
 
@@ -71,22 +64,23 @@ test "a gap's whole length counts, even if only part of it is in a lead-up" {
   expect up_to(2, series) == :declined(:no_complete_episode)
 
   // Three lead-ups on the line tie, and the earliest is kept unless a cycle rules it out.
-  (value, episode) = answer(up_to(3, series))
+  (value, episode) = value_and_episode(up_to(3, series))
   expect (value, episode.start, episode.distance, episode.shift) == (32.0, 0, 0.0, 26.0)
-  in_step = analogs.forecast_with(readings(series), 1, Settings { ..fixed, max_gap: 3, cycle: 5 })
-  expect answer(in_step) == exact_match(start: 2)
+  in_step =
+    analogs.forecast_with(parse_series(series), 1, Settings { ..fixed, max_gap: 3, cycle: 5 })
+  expect value_and_episode(in_step) == exact_match(start: 2)
 }
 
 test "a channel is bridged from its own readings" {
   series = "0 3 6 9 5 20 23 26 29"
-  wind = readings("1 _ 3 4 0 1 _ _ 4")
+  wind = parse_series("1 _ 3 4 0 1 _ _ 4")
   context = [Channel { name: "wind", values: wind }]
   expect up_to(1, series, context) == :declined(:recent_gaps("wind"))
-  expect answer(up_to(2, series, context)) == exact_match()
+  expect value_and_episode(up_to(2, series, context)) == exact_match()
 }
 
 test "a flat series stays exactly flat" {
-  (value, episode) = answer(up_to(2, "0.1 _ _ 0.1 0.1 0.1 0.1 0.1 0.1"))
+  (value, episode) = value_and_episode(up_to(2, "0.1 _ _ 0.1 0.1 0.1 0.1 0.1 0.1"))
   expect value == 0.1 and episode.distance == 0.0
 }
 
@@ -110,41 +104,45 @@ const one_backtest = Options {
 }
 
 fn report_up_to(max_gap: Size, series: Str, context: [Channel] = []) -> Report {
-  analogs.forecast(readings(series), 1, context, Options { ..one_backtest, max_gap })
+  analogs.forecast(parse_series(series), 1, context, Options { ..one_backtest, max_gap })
 }
 
 test "trials bridge gaps too, and their settings and the report's say so" {
   series = "0 _ 6 9 5 20 23 26 29 26"
-  expect analogs.forecast(readings(series), 1, options: one_backtest).record.trials is [declined]
+  expect analogs.forecast(parse_series(series), 1, options: one_backtest).record.trials
+      is [declined]
     and declined.at == 9
     and declined.outcome is :declined(_)
 
   report = report_up_to(1, series)
   trial = report.record.trials[0]
-  expect trial.at == 9 and answer(trial.outcome) == exact_match()
+  expect trial.at == 9 and value_and_episode(trial.outcome) == exact_match()
   expect trial.errors == Errors { readings: 1, forecast: 1.0, last_value: 3.0 }
   expect trial.settings.max_gap == 1 and report.settings.max_gap == 1
 }
 
 test "a trial doesn't bridge a gap that was still open at its forecast point" {
   trial = report_up_to(1, "0 3 6 9 5 20 23 26 _ 1000").record.trials[0]
-  expect answer(trial.outcome) == exact_match()
+  expect value_and_episode(trial.outcome) == exact_match()
 
   // The last value is still the last one that was observed.
   expect trial.errors == Errors { readings: 1, forecast: 975.0, last_value: 974.0 }
 }
 
 test "nor does it bridge such a gap in a channel" {
-  wind = readings("1 2 3 4 0 1 2 3 _ 1000")
+  wind = parse_series("1 2 3 4 0 1 2 3 _ 1000")
   report = report_up_to(1, "0 3 6 9 5 20 23 26 29 26", [Channel { name: "wind", values: wind }])
-  expect answer(report.record.trials[0].outcome) == exact_match()
+  expect value_and_episode(report.record.trials[0].outcome) == exact_match()
 }
 
 test "a bridged value isn't scored" {
   options = Options { ..one_backtest, backtests: 2, max_gap: 1 }
-  trial =
-    analogs.forecast(readings("0 3 6 9 5 20 23 26 29 _ 40"), 1, options: options).record.trials[1]
-  expect answer(trial.outcome) == exact_match()
+  trial = analogs.forecast(
+    parse_series("0 3 6 9 5 20 23 26 29 _ 40"),
+    1,
+    options: options,
+  ).record.trials[1]
+  expect value_and_episode(trial.outcome) == exact_match()
   expect trial.errors is some(both) and both.readings == 0
   expect trial.cycle_errors is some(second) and second.readings == 0
 }
@@ -153,18 +151,12 @@ test "the second rival doesn't repeat a bridged value" {
   // It goes back past the gap at 7 to the 20 at 5, where the line would have given it 26.
   options = Options { ..one_backtest, cycles: [1, 2], max_gap: 1 }
   trial =
-    analogs.forecast(readings("0 3 6 9 5 20 23 _ 29 26"), 1, options: options).record.trials[0]
+    analogs.forecast(parse_series("0 3 6 9 5 20 23 _ 29 26"), 1, options: options).record.trials[0]
   expect trial.cycle_errors is some(both) and both.last_cycle == 6.0
 }
 
 test "on twelve weeks of load with 5% missing, only gaps in continuations still cause refusals" {
-  var rng = random.new(1)
-  load = List.filled_by(12 * 168, hour => {
-    is_working = hour / 24 % 7 >= 2 and 8 <= hour % 24 < 18
-    reading = 500.0 + (if is_working { 200.0 } else { 0.0 }) + 10.0 * rng.normal()
-    if rng.chance(0.05) { F64.nan() } else { reading }
-  })
-
+  load = weekly_load(12, missing: 0.05)
   options = Options { cycles: [168] }
   before = analogs.forecast(load, 24, options: options).record
   after = analogs.forecast(load, 24, options: Options { ..options, max_gap: 3 }).record

@@ -8,7 +8,7 @@ const size = 200_000
 
 type Shape = flat | rising | noisy | gappy
 
-fn readings(shape: Shape) -> List<F64> {
+fn long_series(shape: Shape) -> List<F64> {
   var rng = random.new(1)
   List.filled_by(size, at => match shape {
     :flat => 1.0
@@ -19,7 +19,7 @@ fn readings(shape: Shape) -> List<F64> {
 }
 
 test "a long series is forecast in time, with no limit on episodes or their distance" {
-  series = readings(each(Shape.all))
+  series = long_series(each(Shape.all))
   options = Options {
     lead_ups: [2],
     max_episodes: [size],
@@ -45,7 +45,7 @@ test "a gap that's nearly as long as the series is bridged in time, or left in t
 }
 
 test "no time goes on episodes that are out of step, in the series or in a channel" {
-  series = readings(each(:flat, :noisy))
+  series = long_series(each(:flat, :noisy))
   (lead_up, horizon) = each((size / 4, 1), (size / 8, size / 4))
   (cycle, max_gap) = each((1440, 0), (10_080, 2), (size / 2, 0))
   settings = analogs.Settings { lead_up, max_distance: 9.0, cycle, max_gap }

@@ -39,11 +39,11 @@ fn check_drawn_call(seed: u64, cycle: Count = 1, max_gap: Size = 0) -> Outcome {
   var rng = random.new(seed)
   size = rng.below(90)
   series = wave(edit rng, size, one_of(edit rng, [0.0, 0.05, 0.3]))
-  readings = List.filled_by(rng.below(4), _ => channel_values(edit rng, size))
+  all_values = List.filled_by(rng.below(4), _ => channel_values(edit rng, size))
   names = ["wind", "sun", "rain"]
-  context = List.filled_by(readings.size, index => Channel {
+  context = List.filled_by(all_values.size, index => Channel {
     name: names[index],
-    values: readings[index],
+    values: all_values[index],
     weight: one_of(edit rng, [0.0, 0.1, 0.5, 1.0, 3.0]),
   })
 

@@ -11,7 +11,13 @@ import ./plain_backtests
 data Mismatch { part: Text, readings: Int }
 
 // A noisy daily cycle on a rising level, with about this many missing readings a day.
-fn readings(size: Int, day: Int, growth: F64, daily_gaps: F64, edit rng: random.Rng) -> List<F64> {
+fn daily_wave(
+  size: Int,
+  day: Int,
+  growth: F64,
+  daily_gaps: F64,
+  edit rng: random.Rng,
+) -> List<F64> {
   List.filled_by(size, at => {
     if rng.chance(daily_gaps / F64(day)) { return F64.nan() }
     days = F64(at) / F64(day)
@@ -50,9 +56,9 @@ fn main() {
   daily_gaps = if is_bridging { 1.2 } else { 0.01 }
   var rng = random.new(1)
   for (size, horizon) in [(8760, 24), (105_120, 288), (1_000_000, 24)] {
-    series = readings(size, horizon, 0.1, daily_gaps, edit rng)
-    wind = readings(size, horizon, 0.0, daily_gaps, edit rng)
-    sun = readings(size, horizon, 0.0, daily_gaps, edit rng)
+    series = daily_wave(size, horizon, 0.1, daily_gaps, edit rng)
+    wind = daily_wave(size, horizon, 0.0, daily_gaps, edit rng)
+    sun = daily_wave(size, horizon, 0.0, daily_gaps, edit rng)
     context = [
       Channel { name: "wind", values: wind },
       Channel { name: "sun", values: sun, weight: 0.5 },

@@ -1,20 +1,8 @@
 // Channels that are off most of the time.
 
-import analogs { Channel, Forecast, Outcome, Settings }
-import math { tau }
+import analogs { Channel, Settings }
 import random
-
-fn answer(outcome: Outcome) -> Forecast {
-  :forecast(forecast) = outcome else panic("it declined")
-  forecast
-}
-
-fn hourly_load(days: Int, noise: F64, is_busy: fn(Int) -> Bool) -> List<F64> {
-  List.filled_by(days * 24, hour => {
-    work = if is_busy(hour / 24) and 8 <= hour % 24 < 18 { 200.0 } else { 0.0 }
-    500.0 + 50.0 * (tau * F64(hour) / 24.0).sin() + noise * F64(hour * hour).sin() + work
-  })
-}
+import ./helpers { forecast_in, wavy_load }
 
 test "slight noise in an idle channel doesn't cost the forecast" {
   busy_days = [3, 4, 11, 17, 19, 26, 27, 33, 38, 41, 48, 49, 54, 60]
@@ -23,9 +11,9 @@ test "slight noise in an idle channel doesn't cost the forecast" {
     if busy_days.has(hour / 24 + 1) { 100.0 + F64(hour * hour).cos() } else { idle * F64(hour % 3) }
   })
 
-  load = hourly_load(60, 3.0, day => busy_days.has(day))
+  load = wavy_load(60, 3.0, day => busy_days.has(day))
   report = analogs.forecast(load, 24, [Channel { name: "orders", values: orders }])
-  expect answer(report.outcome).values[12].round_to(1) == 699.7
+  expect forecast_in(report.outcome).values[12].round_to(1) == 699.7
   expect report.record.answered() == 30
   expect report.record.mean_error() is some(error) and error.round_to(1) == 2.1
 }
@@ -35,16 +23,16 @@ test "a resting channel is measured by a quarter of its swing" {
   series = [0.0, 3.0, 6.0, 9.0, 5.0, 20.0, 23.0, 26.0, 29.0]
   pump = [0.0, 0.0, 8.0, 7.0, idle, 0.0, 0.0, 8.0, 8.0]
   context = [Channel { name: "pump", values: pump }]
-  forecast = answer(analogs.forecast_with(series, 1, Settings { lead_up: 4 }, context))
+  forecast = forecast_in(analogs.forecast_with(series, 1, Settings { lead_up: 4 }, context))
   expect forecast.values == [25.0] and forecast.episodes[0].distance.round_to(4) == distance
 }
 
 test "working days don't pass as precedents for a flagged holiday" {
   holidays = [15, 43, 85]
-  load = hourly_load(85, 10.0, day => day % 7 < 5 and not holidays.has(day))
+  load = wavy_load(85, 10.0, day => day % 7 < 5 and not holidays.has(day))
   flag = List.filled_by(load.size, hour => F64(Int(holidays.has(hour / 24 + 1))))
   context = [Channel { name: "holiday tomorrow", values: flag }]
-  forecast = answer(analogs.forecast(load, 24, context).outcome)
+  forecast = forecast_in(analogs.forecast(load, 24, context).outcome)
   expect forecast.values[12].round_to(1) == 495.1
   expect forecast.episodes.map(episode => episode.continues_at) == [1032, 360]
 }
@@ -53,9 +41,8 @@ test "working days don't pass as precedents for a flagged holiday" {
 fn distance_across(values: [F64]) -> F64 {
   settings = Settings { lead_up: 8, max_distance: F64.max_value(), cycle: values.size - 8 }
   flat = List.filled(values.size, 0.0)
-  answer(analogs.forecast_with(flat, 1, settings, [
-    Channel { name: "pump", values },
-  ])).episodes[0].distance
+  context = [Channel { name: "pump", values }]
+  forecast_in(analogs.forecast_with(flat, 1, settings, context)).episodes[0].distance
 }
 
 test "a trace of noise in the off readings moves a distance only by a trace" (seed: u64) {

@@ -8,16 +8,16 @@ fn tally(record: Record) -> List<Int> {
   [record.wins(), record.losses(), record.cycle_wins(), record.cycle_losses()]
 }
 
-fn in_units(readings: [Int], unit: F64, level: F64 = 0.0) -> List<F64> {
-  readings.map(reading => (level + F64(reading)) * unit)
+fn in_units(numbers: [Int], unit: F64, level: F64 = 0.0) -> List<F64> {
+  numbers.map(number => (level + F64(number)) * unit)
 }
 
 const one_backtest = Options { lead_ups: [2], backtests: 1 }
 
 test "a blend of 3, 4 and 5 draws with a last value of 4, and one of 3, 4 and 6 loses" {
   (peak, losses) = each((5, 0), (6, 1))
-  readings = [4, 4, peak, 4, 4, 3, 4, 4, 4, 4, 4, 4]
-  series = in_units(readings, each(1.0, 1e-250, 1e250), each(0.0, -4.0, 1e9))
+  numbers = [4, 4, peak, 4, 4, 3, 4, 4, 4, 4, 4, 4]
+  series = in_units(numbers, each(1.0, 1e-250, 1e250), each(0.0, -4.0, 1e9))
   expect tally(analogs.forecast(series, 1, options: one_backtest).record) == [0, losses, 0, losses]
 }
 
@@ -45,20 +45,20 @@ fn slow_walk(edit rng: random.Rng, size: Int) -> List<Int> {
 
 // What the tally should be, worked out in whole numbers. Every episode has to be an exact match, so
 // that they weigh the same.
-fn exact_tally(record: Record, readings: [Int]) -> List<Int> {
+fn exact_tally(record: Record, numbers: [Int]) -> List<Int> {
   [1, record.cycle].flat_map(cycle => {
     savings = record.trials.filter_map(trial => {
       :forecast(forecast) = trial.outcome else return none
       count = forecast.episodes.size
       var saved = 0
       for step in 0..forecast.values.size {
-        actual = readings[trial.at + step]
+        actual = numbers[trial.at + step]
         total = forecast.episodes.sum(episode => {
           from = episode.continues_at
-          readings[trial.at - 1] + readings[from + step] - readings[from - 1]
+          numbers[trial.at - 1] + numbers[from + step] - numbers[from - 1]
         })
 
-        rival = readings[trial.at - cycle + step % cycle]
+        rival = numbers[trial.at - cycle + step % cycle]
         saved += count * (rival - actual).abs() - (total - count * actual).abs()
       }
 
@@ -130,7 +130,7 @@ fn starts(outcome: Outcome) -> List<Int> {
 test "changing units changes no episode, setting, refusal, win or loss" (seed: u64) {
   var rng = random.new(seed)
   size = rng.between(10, 60)
-  readings = if rng.chance(0.3) {
+  numbers = if rng.chance(0.3) {
     slow_walk(edit rng, size)
   } else {
     List.filled_by(size, _ => rng.below(5))
@@ -149,7 +149,7 @@ test "changing units changes no episode, setting, refusal, win or loss" (seed: u
   }
 
   all = [(1.0, 0.0), (0.1, 0.0), (1.8, 273.15), (-7e-250, 1e4)].map(((unit, level)) => {
-    var series = in_units(readings, unit, level)
+    var series = in_units(numbers, unit, level)
     for at in gaps { series[at] = F64.nan() }
     values = in_units(wind, unit.abs(), level)
     decisions(analogs.forecast(series, horizon, [Channel { name: "wind", values }], options))

@@ -10,7 +10,7 @@ type Length = Int where 0 <= it <= 60
 const options = Options { lead_ups: [2, 3, 5], max_episodes: [1, 4], backtests: 6 }
 
 // Few distinct values make ties and close matches common. About one reading in twelve is missing.
-fn readings(seed: u64, size: Int) -> List<F64> {
+fn small_numbers(seed: u64, size: Int) -> List<F64> {
   var rng = random.new(seed)
   List.filled_by(size, _ => if rng.chance(0.08) { F64.nan() } else { F64(rng.below(4)) })
 }
@@ -92,17 +92,17 @@ test "every forecast and trial rests on sound episodes" (
   size: Length,
   horizon: Horizon,
 ) {
-  check_report(readings(seed, size), readings(u64(seed) + 1, size), horizon)
+  check_report(small_numbers(seed, size), small_numbers(u64(seed) + 1, size), horizon)
 }
 
 test "so do those with cycles" (seed: u32, size: Length, horizon: Horizon, cycle: Cycle) {
-  check_report(readings(seed, size), readings(u64(seed) + 1, size), horizon, [cycle, 3])
+  check_report(small_numbers(seed, size), small_numbers(u64(seed) + 1, size), horizon, [cycle, 3])
 }
 
 test "so do those that bridge gaps" (seed: u32, size: Length, horizon: Horizon) {
   check_report(
-    readings(seed, size),
-    readings(u64(seed) + 1, size),
+    small_numbers(seed, size),
+    small_numbers(u64(seed) + 1, size),
     horizon,
     [1, 3],
     each(1, 1 << 56),
@@ -119,9 +119,9 @@ test "so do those of huge and tiny readings" (seed: u32, size: Length, horizon: 
 }
 
 test "rewriting the future changes no earlier trial" (seed: u32, cut: Length, horizon: Horizon) {
-  series = readings(seed, cut + 6)
-  wind = readings(u64(seed) + 1, cut + 6)
-  future = readings(u64(seed) + 2, 6).map(reading => 1000.0 * reading)
+  series = small_numbers(seed, cut + 6)
+  wind = small_numbers(u64(seed) + 1, cut + 6)
+  future = small_numbers(u64(seed) + 2, 6).map(reading => 1000.0 * reading)
   cycles: List<Count> = each([1], [2, 5])
   max_gap = each(0, 2)
   trials = report_on(series, wind, horizon, cycles, max_gap).record.trials
@@ -135,7 +135,7 @@ test "rewriting the future changes no earlier trial" (seed: u32, cut: Length, ho
 
 // The readings that it may know are 0 or missing, and each that it mustn't is 1.
 test "the second rival can't see past the forecast point" (seed: u32, cycle: Cycle) {
-  known = readings(seed, 80).map(reading => 0.0 * reading)
+  known = small_numbers(seed, 80).map(reading => 0.0 * reading)
   horizon = each(1, 3, 7)
   report = analogs.forecast(known + List.filled(horizon, 1.0), horizon, options: Options {
     ..options,

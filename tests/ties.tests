@@ -1,38 +1,30 @@
 // Which episodes are chosen when several are equally near.
 
-import analogs { Forecast, Outcome, Settings }
+import analogs { Settings }
 import random
-
-fn answer(outcome: Outcome) -> Forecast {
-  :forecast(forecast) = outcome else panic("it declined")
-  forecast
-}
-
-fn places(forecast: Forecast) -> List<Int> {
-  forecast.episodes.map(episode => episode.continues_at)
-}
+import ./helpers { forecast_in, places, rare_bursts }
 
 test "a quiet spell doesn't make a rare burst look certain" {
-  series = List.filled_by(1440, at => if F64(at * at).sin() > 0.998 { 100.0 } else { 0.0 })
-  full = answer(analogs.forecast(series, 24).outcome)
+  series = rare_bursts()
+  full = forecast_in(analogs.forecast(series, 24).outcome)
   expect (full.values[0], full.low[0], full.high[0]) == (0.0, 0.0, 0.0)
 
-  fixed = answer(analogs.forecast_with(series, 24, Settings { lead_up: 48, max_episodes: 10 }))
+  fixed = forecast_in(analogs.forecast_with(series, 24, Settings { lead_up: 48, max_episodes: 10 }))
   expect places(fixed) == [1325, 1250, 1130, 988, 904, 729, 530, 446, 278, 180]
 }
 
 test "tied episodes are kept from the earliest on, and take their places latest first" {
   series = List.filled(9, 0.0) + [100.0, 0.0, 0.0]
-  all = answer(analogs.forecast_with(series, 1, Settings { lead_up: 2 }))
+  all = forecast_in(analogs.forecast_with(series, 1, Settings { lead_up: 2 }))
   expect all.values == [0.0] and places(all) == [8, 5, 2]
 
-  two = answer(analogs.forecast_with(series, 1, Settings { lead_up: 2, max_episodes: 2 }))
+  two = forecast_in(analogs.forecast_with(series, 1, Settings { lead_up: 2, max_episodes: 2 }))
   expect places(two) == [8, 5]
 }
 
 test "a machine that has just switched isn't forecast to switch again" {
   series = List.filled_by(20 * 96 + 5, at => if at % 96 < 48 { 0.0 } else { 100.0 })
-  expect answer(analogs.forecast(series, 1).outcome).values == [0.0]
+  expect forecast_in(analogs.forecast(series, 1).outcome).values == [0.0]
 }
 
 // No lead-up says anything about what follows it here, so any fair choice of episodes is right on
@@ -49,7 +41,7 @@ test "events that come by chance are forecast at their true rate, at every step"
     }
 
     values =
-      answer(analogs.forecast_with(series, horizon, Settings { lead_up, max_episodes })).values
+      forecast_in(analogs.forecast_with(series, horizon, Settings { lead_up, max_episodes })).values
     path = series.last_items(1) + values
     rises.push(
       if is_lasting { List.filled_by(horizon, step => values[step] - path[step]) } else { values }

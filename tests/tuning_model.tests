@@ -12,7 +12,7 @@ const max_episodes: List<Count> = [1, 2, 4]
 const context_weights: List<Weight> = [0.0, 0.1, 1.0]
 
 // A noisy cycle with a few gaps. It's in whole numbers, so that settings often tie.
-fn readings(edit rng: random.Rng, size: Int) -> List<F64> {
+fn noisy_sawtooth(edit rng: random.Rng, size: Int) -> List<F64> {
   List.filled_by(size, at => if rng.chance(0.04) {
     F64.nan()
   } else {
@@ -89,8 +89,8 @@ fn checked_report(series: [F64], horizon: Int, context: [Channel], options: Opti
 // Checks a call in which every size and option is drawn, apart from the cycles and the longest gap.
 fn check_drawn_call(edit rng: random.Rng, tried: [Count], max_gap: Size = 0) {
   size = rng.below(70)
-  series = readings(edit rng, size)
-  values = List.filled_by(rng.below(3), _ => readings(edit rng, size))
+  series = noisy_sawtooth(edit rng, size)
+  values = List.filled_by(rng.below(3), _ => noisy_sawtooth(edit rng, size))
   context = values.map(channel => Channel { name: "weather", values: channel, weight: 0.5 })
   options = Options {
     lead_ups: some_of(edit rng, lead_ups),
@@ -125,8 +125,8 @@ test "so does any call that bridges gaps" (seed: u64) {
 
 test "so does one with the default lists" {
   var rng = random.new(1)
-  series = readings(edit rng, 150)
-  wind = readings(edit rng, 150)
+  series = noisy_sawtooth(edit rng, 150)
+  wind = noisy_sawtooth(edit rng, 150)
   context = List.filled(each(0, 1), Channel { name: "wind", values: wind })
   _ = checked_report(series, each(3, 9), context, Options { backtests: 3 })
 }
@@ -142,8 +142,8 @@ test "every combination of the options wins on some series" {
   var winners = List<Settings>()
   for seed in 0..300 {
     var rng = random.new(seed)
-    series = readings(edit rng, 50)
-    wind = readings(edit rng, 50)
+    series = noisy_sawtooth(edit rng, 50)
+    wind = noisy_sawtooth(edit rng, 50)
     report = analogs.forecast(series, 2, [Channel { name: "wind", values: wind }], options)
     winners.push_unique(report.settings)
   }
