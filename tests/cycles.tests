@@ -112,14 +112,14 @@ test "the second rival repeats its own prediction, and not a reading that it cou
   expect trial.errors == Errors { readings: 3, forecast: 0.0, last_value: 26.0 }
 }
 
-test "it goes back another cycle for a reading that's missing" {
+test "the second rival goes back another cycle for a reading that's missing" {
   var series = zigzag()
   series[15] = F64.nan()
   trial = record_at_17(series, [2]).trials[0]
   expect trial.cycle_errors == CycleErrors { readings: 3, forecast: 0.0, last_cycle: 12.0 }
 }
 
-test "a step that it has nothing for is left out of its comparison alone" {
+test "a step that the second rival has nothing for is left out of its comparison alone" {
   var series = zigzag()
   series[17] = 30.0
   record = record_at_17(series, [2, 18])

@@ -129,7 +129,7 @@ test "a trial doesn't bridge a gap that was still open at its forecast point" {
   expect trial.errors == Errors { readings: 1, forecast: 975.0, last_value: 974.0 }
 }
 
-test "nor does it bridge such a gap in a channel" {
+test "a trial doesn't bridge a channel's gap that was still open at its forecast point" {
   wind = parse_series("1 2 3 4 0 1 2 3 _ 1000")
   report = report_up_to(1, "0 3 6 9 5 20 23 26 29 26", [Channel { name: "wind", values: wind }])
   expect value_and_episode(report.record.trials[0].outcome) == exact_match()

@@ -78,9 +78,11 @@ test "any call gives the model's forecast, or the model's refusal" (seed: u64) {
   _ = check_drawn_call(seed)
 }
 
-test "so does any call with a cycle" (seed: u64, cycle: Cycle) { _ = check_drawn_call(seed, cycle) }
+test "any call with a cycle gives the model's outcome" (seed: u64, cycle: Cycle) {
+  _ = check_drawn_call(seed, cycle)
+}
 
-test "so does any call that bridges gaps" (seed: u64, max_gap: MaxGap) {
+test "any call that bridges gaps gives the model's outcome" (seed: u64, max_gap: MaxGap) {
   _ = check_drawn_call(seed, each(1, 3), max_gap)
 }
 
@@ -169,7 +171,10 @@ test "an episode's own level plays no part in the forecast" (seed: u64, lead_up:
   }
 }
 
-test "nor does a far-off reading that both lead-ups have" (seed: u64, lead_up: Small) {
+test "a far-off reading that both lead-ups have plays no part in the forecast" (
+  seed: u64,
+  lead_up: Small,
+) {
   var rng = random.new(seed)
   var shape = wave(edit rng, lead_up, 0.0)
   shape[rng.below(lead_up)] = (10.0).powi(rng.between(3, 289))
@@ -182,7 +187,7 @@ test "nor does a far-off reading that both lead-ups have" (seed: u64, lead_up: S
     and every step, value in found.values { value.is_near(wanted.values[step], 1e-9) }
 }
 
-test "thousands of readings and a lead-up in the hundreds agree too" (seed: u64) {
+test "thousands of readings and a lead-up in the hundreds give the model's outcome" (seed: u64) {
   set_time_limit(120s)
   var rng = random.new(seed)
   size = rng.between(2000, 5000)

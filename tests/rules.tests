@@ -95,11 +95,20 @@ test "every forecast and trial rests on sound episodes" (
   check_report(small_numbers(seed, size), small_numbers(u64(seed) + 1, size), horizon)
 }
 
-test "so do those with cycles" (seed: u32, size: Length, horizon: Horizon, cycle: Cycle) {
+test "forecasts and trials with cycles rest on sound episodes" (
+  seed: u32,
+  size: Length,
+  horizon: Horizon,
+  cycle: Cycle,
+) {
   check_report(small_numbers(seed, size), small_numbers(u64(seed) + 1, size), horizon, [cycle, 3])
 }
 
-test "so do those that bridge gaps" (seed: u32, size: Length, horizon: Horizon) {
+test "forecasts and trials that bridge gaps rest on sound episodes" (
+  seed: u32,
+  size: Length,
+  horizon: Horizon,
+) {
   check_report(
     small_numbers(seed, size),
     small_numbers(u64(seed) + 1, size),
@@ -109,7 +118,11 @@ test "so do those that bridge gaps" (seed: u32, size: Length, horizon: Horizon) 
   )
 }
 
-test "so do those of huge and tiny readings" (seed: u32, size: Length, horizon: Horizon) {
+test "forecasts and trials of huge and tiny readings rest on sound episodes" (
+  seed: u32,
+  size: Length,
+  horizon: Horizon,
+) {
   extremes = [0.0, 5e-324, -1e-300, 1.0, 1e290, -1e290, F64.nan()]
   var rng = random.new(seed)
   series = List.filled_by(size, _ => extremes[rng.below(extremes.size)])
@@ -155,7 +168,7 @@ test "long sums of the largest readings don't overflow" {
   expect report.record.mean_error() == 0.0 and report.record.skill() == 1.0
 }
 
-test "the most extreme options and weights give sound episodes too" (
+test "the most extreme options and weights give sound episodes" (
   seed: u32,
   size: Length,
   horizon: Horizon,

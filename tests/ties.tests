@@ -53,7 +53,7 @@ test "events that come by chance are forecast at their true rate, at every step"
   }
 }
 
-test "so is the first step of a full call" {
+test "a full call's first step forecasts events that come by chance at their true rate" {
   set_time_limit(120s)
   var rng = random.new(1), firsts = List<F64>()
   while firsts.size < 100 {

@@ -111,19 +111,19 @@ test "any call gives the model's settings, outcome and record" (seed: u64) {
   check_drawn_call(edit rng, [1])
 }
 
-test "so does any call with cycles" (seed: u64) {
+test "any call with cycles gives the model's report" (seed: u64) {
   var rng = random.new(seed)
   tried = some_of(edit rng, cycles)
   check_drawn_call(edit rng, tried)
 }
 
-test "so does any call that bridges gaps" (seed: u64) {
+test "any call that bridges gaps gives the model's report" (seed: u64) {
   var rng = random.new(seed)
   tried = some_of(edit rng, cycles)
   check_drawn_call(edit rng, tried + [1], max_gap: each(1, 3))
 }
 
-test "so does one with the default lists" {
+test "a call with the default lists gives the model's report" {
   var rng = random.new(1)
   series = noisy_sawtooth(edit rng, 150)
   wind = noisy_sawtooth(edit rng, 150)
