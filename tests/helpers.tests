@@ -1,6 +1,6 @@
 // What the tests of the public functions share.
 
-import analogs { Forecast, Outcome }
+import analogs { Channel, Forecast, Outcome, Settings }
 import math { tau }
 import random
 
@@ -14,6 +14,15 @@ pub fn parse_series(text: Str) -> List<F64> {
 pub fn forecast_in(outcome: Outcome) -> Forecast {
   :forecast(forecast) = outcome else panic("it declined")
   forecast
+}
+
+pub fn fixed_forecast(
+  series: [F64],
+  horizon: Int,
+  settings: Settings,
+  context: [Channel] = [],
+) -> Forecast {
+  forecast_in(analogs.forecast_with(series, horizon, settings, context))
 }
 
 // Where each of the episodes continues.

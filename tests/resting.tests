@@ -2,7 +2,7 @@
 
 import analogs { Channel, Settings }
 import random
-import ./helpers { forecast_in, wavy_load }
+import ./helpers { fixed_forecast, forecast_in, wavy_load }
 
 test "slight noise in an idle channel doesn't cost the forecast" {
   busy_days = [3, 4, 11, 17, 19, 26, 27, 33, 38, 41, 48, 49, 54, 60]
@@ -23,7 +23,7 @@ test "a resting channel is measured by a quarter of its swing" {
   series = [0.0, 3.0, 6.0, 9.0, 5.0, 20.0, 23.0, 26.0, 29.0]
   pump = [0.0, 0.0, 8.0, 7.0, idle, 0.0, 0.0, 8.0, 8.0]
   context = [Channel { name: "pump", values: pump }]
-  forecast = forecast_in(analogs.forecast_with(series, 1, Settings { lead_up: 4 }, context))
+  forecast = fixed_forecast(series, 1, Settings { lead_up: 4 }, context)
   expect forecast.values == [25.0] and forecast.episodes[0].distance.round_to(4) == distance
 }
 
@@ -42,7 +42,7 @@ fn distance_across(values: [F64]) -> F64 {
   settings = Settings { lead_up: 8, max_distance: F64.max_value(), cycle: values.size - 8 }
   flat = List.filled(values.size, 0.0)
   context = [Channel { name: "pump", values }]
-  forecast_in(analogs.forecast_with(flat, 1, settings, context)).episodes[0].distance
+  fixed_forecast(flat, 1, settings, context).episodes[0].distance
 }
 
 test "a trace of noise in the off readings moves a distance only by a trace" (seed: u64) {

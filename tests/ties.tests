@@ -2,23 +2,23 @@
 
 import analogs { Settings }
 import random
-import ./helpers { forecast_in, places, rare_bursts }
+import ./helpers { fixed_forecast, forecast_in, places, rare_bursts }
 
 test "a quiet spell doesn't make a rare burst look certain" {
   series = rare_bursts()
   full = forecast_in(analogs.forecast(series, 24).outcome)
   expect (full.values[0], full.low[0], full.high[0]) == (0.0, 0.0, 0.0)
 
-  fixed = forecast_in(analogs.forecast_with(series, 24, Settings { lead_up: 48, max_episodes: 10 }))
+  fixed = fixed_forecast(series, 24, Settings { lead_up: 48, max_episodes: 10 })
   expect places(fixed) == [1325, 1250, 1130, 988, 904, 729, 530, 446, 278, 180]
 }
 
 test "tied episodes are kept from the earliest on, and take their places latest first" {
   series = List.filled(9, 0.0) + [100.0, 0.0, 0.0]
-  all = forecast_in(analogs.forecast_with(series, 1, Settings { lead_up: 2 }))
+  all = fixed_forecast(series, 1, Settings { lead_up: 2 })
   expect all.values == [0.0] and places(all) == [8, 5, 2]
 
-  two = forecast_in(analogs.forecast_with(series, 1, Settings { lead_up: 2, max_episodes: 2 }))
+  two = fixed_forecast(series, 1, Settings { lead_up: 2, max_episodes: 2 })
   expect places(two) == [8, 5]
 }
 
@@ -40,8 +40,7 @@ test "events that come by chance are forecast at their true rate, at every step"
       for at in 1..series.size { series[at] += series[at - 1] }
     }
 
-    values =
-      forecast_in(analogs.forecast_with(series, horizon, Settings { lead_up, max_episodes })).values
+    values = fixed_forecast(series, horizon, Settings { lead_up, max_episodes }).values
     path = series.last_items(1) + values
     rises.push(
       if is_lasting { List.filled_by(horizon, step => values[step] - path[step]) } else { values }
