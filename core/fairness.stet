@@ -108,6 +108,14 @@ pub proof fn a_cycle_of_one_repeats_the_last_value(known: [F64], latest: Size, p
   }
 }
 
+pub proof fn a_cycle_of_one_never_varies(known: [F64], steps: Size) {
+  claim every step in 0..steps {
+    identical(repeated(known, known.size + step, 1), repeated(known, known.size - 1, 1))
+  }
+
+  if steps > 0 { a_cycle_of_one_never_varies(known, steps - 1) }
+}
+
 pub spec fn has_last_value(outcome: Outcome, series: [F64], at: Int) -> Bool {
   outcome is :declined(_)
     or (at <= series.size and any earlier in 0..at { not series[earlier].is_nan() })

@@ -19,13 +19,25 @@ pub fn score(outcome: Outcome, series: [F64], at: Size, cycle: Count) -> Score? 
   claim is_fair(result, outcome, series, at, cycle)
 
   :forecast(forecast) = outcome else return none
-  repeats = predictions(series[..at], cycle, forecast.values.size)
+  (known, followed) = (series[..at], series[at..])
 
+  // Every choice in every round meets the last value, so it's spared a list of predictions.
+  if cycle == last_value_cycle {
+    last_value = latest_observed(known, at - 1, cycle)
+    proof fairness.a_cycle_of_one_never_varies(known, forecast.values.size)
+    return add_up(forecast.values, followed, _ => last_value)
+  }
+
+  repeats = predictions(known, cycle, forecast.values.size)
+  add_up(forecast.values, followed, step => repeats[step])
+}
+
+inline fn add_up(values: [F64], followed: [F64], rival_at: pure fn(Int) -> F64?) -> Score {
   var total = Score { readings: 0, forecast: 0.0, rival: 0.0 }
-  for step, predicted in forecast.values {
-    actual = series[at + step]
+  for step, predicted in values {
+    actual = followed[step]
     if not is_present(actual) { continue }
-    repeat = repeats[step] else continue
+    repeat = rival_at(step) else continue
     total.readings += 1
     total.forecast += (predicted - actual).abs()
     total.rival += (repeat - actual).abs()
