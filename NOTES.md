@@ -23,15 +23,15 @@
 - An episode's weight is in proportion to 1 / (distance + 0.05).
 
 ### Settings
-- The settings that saved the most absolute error against the last value win, and a refusal saves none. They must have answered at least half as many backtests as any others. Settings that need more history than there is can't win, unless all do. Then those that need least are reported.
+- Settings are ranked by the absolute error that they saved against the last value, and a refusal saves none.
+- If all of the settings need more history than there is, those that need least are reported.
 - A tie between settings goes to the lead-up that's listed first, and then in the same way by cycle, context weight, most episodes and level.
 - Without channels, the reported context weight is 0.
 
 ### Refusals
-- More than half of the recent lead-up has to be observed or bridged, in the series and in each channel that has any weight.
+- Recent gaps in a channel cause a refusal only if it has any weight. The refusal names the series if that has them too, and otherwise the first such channel.
 - If the winning settings decline, no others are tried.
 - A poor record doesn't cause a refusal.
-- If several reasons to decline apply, the first of these is given: too little history, recent gaps in the series, and recent gaps in the first channel that has them.
 - A refusal's sentence rounds the nearest distance up, to three places.
 
 ### The record
