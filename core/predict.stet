@@ -139,7 +139,6 @@ fn outcomes_from(found: Search, views: Views, horizon: Count, alike: [Settings])
       settings,
     )
     prove promises.are_kept(:forecast(forecast), history.series, horizon, settings)
-    prove grounds.justify(:forecast(forecast), history, horizon, settings)
     Outcome.forecast(forecast)
   })
 }

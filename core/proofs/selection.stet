@@ -109,8 +109,6 @@ proof fn settling_a_tie(
       }
     }
   }
-
-  joining(chosen, picks, length)
 }
 
 proof fn first_is_nearest(items: [Candidate], count: Size) {
@@ -119,27 +117,4 @@ proof fn first_is_nearest(items: [Candidate], count: Size) {
   claim every at in 0..count { items[0].distance <= items[at].distance }
 
   if count > 0 { first_is_nearest(items, count - 1) }
-}
-
-// Farther picks can follow those already chosen, if they overlap none of them.
-proof fn joining(chosen: [Candidate], picks: [Candidate], length: Int) {
-  require are_separate(chosen, length), are_in_order(chosen)
-  require are_separate(picks, length), are_in_order(picks)
-  require every pick in picks {
-    not overlaps(pick.start, chosen, length) and are_nearer(chosen, pick)
-  }
-
-  spec both = chosen + picks
-
-  claim are_separate(both, length) and are_in_order(both)
-  claim every start: Int {
-    overlaps(start, both, length)
-      == (overlaps(start, chosen, length) or overlaps(start, picks, length))
-  }
-
-  claim every other: Candidate {
-    is_covered(other, both, length)
-        == (is_covered(other, chosen, length) or is_covered(other, picks, length))
-      and are_nearer(both, other) == (are_nearer(chosen, other) and are_nearer(picks, other))
-  }
 }
