@@ -8,9 +8,9 @@ import ./history { History }
 import ./plan { Plan }
 import ./predict { Outcome }
 import ./record { Record, Trial }
-import ./winner
 import ./rounds { Round, are_rounds, last_round, run_rounds }
 import ./settings { Settings }
+import ./winner
 
 pub data Report { outcome: Outcome, settings: Settings, record: Record }
 

@@ -50,8 +50,8 @@ pub fn nearest_apart(
     nearest = pop_nearest(edit open) else break
     if is_overlapped[nearest.start] { continue }
 
-    tied =
-      ties_with(nearest, min(farthest_tie(nearest.distance), max_distance), edit open, candidates)
+    farthest = min(farthest_tie(nearest.distance), max_distance)
+    tied = ties_with(nearest, farthest, edit open, candidates)
     kept = earliest_apart(tied, is_overlapped, length)
     picks = kept.reversed().map(pick => Candidate { ..pick, distance: nearest.distance })
 
